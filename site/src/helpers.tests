@@ -1,0 +1,30 @@
+// Steps and questions that the page's tests share.
+import test_tabs { BrowserTab, css }
+
+// Heights on the playing surface, in pixels.
+pub const four_wide = 12.0
+pub const three_wide = 36.0
+pub const two_wide = 60.0
+pub const on_the_holes = 100.0
+
+pub fn surface() -> Text { css(".surface") }
+
+// The distance along the surface of a hole's middle. Hole 3.5 is halfway between 3 and 4.
+pub fn along(tab: BrowserTab, hole: F64) -> F64 {
+  tab.bounding_box(surface()).width * (hole - 0.5) / 10.0
+}
+
+pub fn point(tab: BrowserTab, hole: F64, y: F64 = on_the_holes) {
+  tab.point_at(surface(), along(tab, hole), y)
+}
+
+// The holes that are lit, as in "draw 2 3".
+pub fn sounding(tab: BrowserTab) -> Text {
+  var words = List<Text>()
+  for breath in ["blow", "draw"] {
+    holes = tab.texts(css(".hole[data-breath={breath}]"))
+    if not holes.is_empty() { words.push("{breath} {holes.join(" ")}") }
+  }
+
+  words.join(" and ")
+}

@@ -1,0 +1,42 @@
+.surface, .pad { touch-action: none; user-select: none; -webkit-user-select: none; }
+
+.surface { margin-inline: var(--overhang); cursor: pointer; }
+
+.pads { display: grid; grid-template-columns: repeat(4, 1fr); gap: 8px; margin-top: 12px; }
+
+.pad {
+  display: flex;
+  align-items: center;
+  justify-content: center;
+  gap: 12px;
+  height: 54px;
+  border: 1px solid var(--line);
+  border-radius: 10px;
+  background: var(--panel);
+  color: var(--breath, var(--ink));
+  text-align: start;
+}
+
+.pad span { display: grid; line-height: 1.2; }
+.pad small { color: var(--faint); font-size: 0.75rem; }
+
+.pad kbd {
+  display: grid;
+  place-items: center;
+  width: 30px;
+  height: 30px;
+  border: 1px solid currentColor;
+  border-bottom-width: 3px;
+  border-radius: 6px;
+  background: none;
+  color: inherit;
+  font: 700 0.95rem var(--font-sans);
+}
+
+.pad[aria-pressed="true"] { background: var(--breath, var(--ink)); color: var(--night); }
+.pad[aria-pressed="true"] small { color: inherit; }
+
+@media (max-width: 640px) {
+  .pad { height: 64px; }
+  .pad kbd, .pad small { display: none; }
+}

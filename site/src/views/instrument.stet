@@ -1,0 +1,35 @@
+// The surface that the pointer plays on, and the pads that stand in for the keys.
+import ../rules/controls { Control }
+import ../state/player
+import ./harmonica { Harmonica }
+
+pub view Instrument() {
+  <div class="surface" role="group" aria-label="Harmonica" on.pointermove={player.point(event)}>
+    <Harmonica/>
+  </div>
+  <div class="pads">
+    for control in Control.all { <Pad control={control}/> }
+  </div>
+}
+
+// A pad is held and not clicked. It takes no focus, since the keyboard has the pad's own key.
+view Pad(control: Control) {
+  <button
+    class="pad plain"
+    tabindex="-1"
+    data-breath={control.breath()?.name}
+    aria-label={control.label}
+    aria-keyshortcuts={control.letter}
+    aria-pressed={player.is_holding(control)}
+    on.pointerdown={if event.button == 0 { player.hold(control, :pointer(event.id)) }}
+    // Listening for moves makes the pad follow its pointer, so it hears a release that's outside
+    // it.
+    on.pointermove={}
+    on.pointerup={player.release(control, :pointer(event.id))}
+    on.pointercancel={player.release(control, :pointer(event.id))}
+    on.contextmenu.prevent={}
+  >
+    <kbd>{control.letter}</kbd>
+    <span><strong>{control.label}</strong><small>{control.hint}</small></span>
+  </button>
+}

@@ -1,0 +1,64 @@
+import test_tabs { css, open_tab }
+import ../helpers { four_wide, point, sounding, three_wide, two_wide }
+
+with test_tabs
+
+test "the hole under the pointer sounds for as long as a breath key is held" {
+  tab = open_tab("/")
+  point(tab, 6.0)
+  expect sounding(tab) == ""
+  tab.key_down("f")
+  expect sounding(tab) == "blow 6"
+  point(tab, 9.0)
+  expect sounding(tab) == "blow 9"
+  tab.key_up("f")
+  expect sounding(tab) == ""
+}
+
+test "moving up the cover widens the mouth, and the lips are drawn round those holes" {
+  tab = open_tab("/")
+  tab.key_down("d")
+  point(tab, 3.4, y: two_wide)
+  expect sounding(tab) == "draw 3 4"
+  point(tab, 1.0, y: four_wide)
+  expect sounding(tab) == "draw 1 2 3 4"
+  point(tab, 6.0, y: three_wide)
+  expect sounding(tab) == "draw 5 6 7"
+  expect tab.texts(css(".band.chosen")) == ["3 holes"]
+  expect tab.attribute(css(".lips"), "style") == "left: 40%; width: 30%;"
+}
+
+test "with both breath keys down, every hole follows the later one" {
+  tab = open_tab("/")
+  point(tab, 2.0, y: three_wide)
+  tab.key_down("f")
+  tab.key_down("d")
+  expect sounding(tab) == "draw 1 2 3"
+  tab.key_up("d")
+  expect sounding(tab) == "blow 1 2 3"
+}
+
+test "the hands are cupped while A is held" {
+  tab = open_tab("/")
+  tab.key_down("a")
+  expect tab.count(css(".harmonica.cupped")) == 1 and tab.attribute("Cup", "aria-pressed") == "true"
+  tab.key_up("a")
+  expect tab.count(css(".harmonica.cupped")) == 0
+}
+
+test "a pad lets go even if the pointer has slid off it" {
+  tab = open_tab("/")
+  tab.hover("Draw")
+  tab.pointer_down()
+  expect sounding(tab) == "draw 4"
+  tab.point_at("Draw", -60.0, 10.0)
+  tab.pointer_up()
+  expect sounding(tab) == ""
+}
+
+test "the browser's own shortcuts don't play a note" {
+  tab = open_tab("/")
+  tab.key_down("ctrl")
+  tab.key_down("f")
+  expect sounding(tab) == ""
+}

@@ -22,7 +22,7 @@
 [data-breath="blow"] { --breath: var(--blow); }
 [data-breath="draw"] { --breath: var(--draw); }
 
-body { background: var(--night); color: var(--ink); }
+:root, body { background: var(--night); color: var(--ink); }
 
 main { max-width: 900px; margin-inline: auto; padding: 16px; background: none; color: inherit; }
 

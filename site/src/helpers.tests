@@ -28,3 +28,12 @@ pub fn sounding(tab: BrowserTab) -> Text {
 
   words.join(" and ")
 }
+
+// The height of a rung's middle in the factory's chart, where the top rung is 0.
+pub fn rung(index: F64) -> F64 { 169.0 + 34.0 * index }
+
+pub fn ladder(tab: BrowserTab, hole: Int) -> List<Text> {
+  tab.texts(css("ol[aria-label='Hole {hole}'] li"))
+}
+
+pub fn lit_rungs(tab: BrowserTab) -> List<Text> { tab.texts(css(".rung.sounding")) }

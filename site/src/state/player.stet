@@ -1,25 +1,59 @@
 // What the player's hands are doing, and what that makes the harmonica play.
 import ../rules/controls { Control, Held, Holder }
-import ../rules/harp { Harp }
+import ../rules/hole { Breath }
 import ../rules/mouth
+import ../rules/notes { semitone }
 import ../rules/pose { Pose }
+import ./workbench
+
+// A pointer that's down on the surface breathes by itself, unless a key or a pad says otherwise.
+data Press { pointer: Int, breath: Breath }
 
 var stance = Pose {}
 var held = Held()
+var press: Press? = none
+var last_breath = Breath.draw
 
 pub live lips = @stance.mouth()
-pub live breath = @held.breath()
+pub live breath: Breath? = @held.breath() else @press?.breath
+pub live pull = @stance.pull + (if @held.has(:bend) { semitone } else { 0 })
 pub live is_cupped = @held.has(:cup)
-pub live tones = mouth.tones(Harp {}, @lips, @breath, 0)
+pub live tones = mouth.tones(workbench.tuned, @lips, @breath, @pull)
 
 pub fn is_holding(control: Control) -> Bool { @held.has(control) }
 
-pub fn hold(control: Control, holder: Holder) { @held.press(control, holder) }
+pub fn hold(control: Control, holder: Holder) {
+  @held.press(control, holder)
+  @last_breath = @held.breath() else @last_breath
+}
 
 pub fn release(control: Control, holder: Holder) { @held.release(control, holder) }
 
+// There's only one mouth, so while one finger is down, the others don't move it.
+fn has_the_mouth(event: PointerEvent) -> Bool { @press is none or @press?.pointer == event.id }
+
+fn height_of(event: PointerEvent) -> Int { event.y.to_int_clamped(-10_000, 10_000) }
+
 pub fn point(event: PointerEvent) {
-  @stance = Pose.at(event.x / event.width, event.y.to_int_clamped(-10_000, 10_000))
+  if not has_the_mouth(event) { return }
+  @stance = Pose.at(workbench.tuned, event.x / event.width, height_of(event))
+}
+
+// A rung says which way to breathe. Anywhere else, the player breathes as they last did.
+pub fn put_down(event: PointerEvent) {
+  if event.button != 0 { return }
+  @stance = Pose.at(workbench.tuned, event.x / event.width, height_of(event))
+  @last_breath = @stance.breath_at(workbench.tuned, height_of(event)) else @last_breath
+  @press = Press { pointer: event.id, breath: @last_breath }
+}
+
+pub fn lift(event: PointerEvent) {
+  if has_the_mouth(event) { @press = none }
+}
+
+// Otherwise a pointer that left by way of the chart would leave every later note bent.
+pub fn leave(event: PointerEvent) {
+  if has_the_mouth(event) { @stance.pull = 0 }
 }
 
 // A key that's let go in another window is never reported, and its note would drone on.
@@ -27,5 +61,6 @@ task let_go_on_leaving {
   loop {
     await Window.wait_for(["blur"])
     @held = Held()
+    @press = none
   }
 }

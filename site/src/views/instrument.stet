@@ -2,10 +2,22 @@
 import ../rules/controls { Control }
 import ../state/player
 import ./harmonica { Harmonica }
+import ./ladders { Ladders }
 
 pub view Instrument() {
-  <div class="surface" role="group" aria-label="Harmonica" on.pointermove={player.point(event)}>
+  <div
+    class="surface"
+    role="group"
+    aria-label="Harmonica"
+    on.pointerdown={player.put_down(event)}
+    on.pointermove={player.point(event)}
+    on.pointerup={player.lift(event)}
+    on.pointercancel={player.lift(event)}
+    on.pointerleave={player.leave(event)}
+    on.contextmenu.prevent={}
+  >
     <Harmonica/>
+    <Ladders/>
   </div>
   <div class="pads">
     for control in Control.all { <Pad control={control}/> }

@@ -1,0 +1,74 @@
+// The chart of every note that a harmonica can play. Each hole has a ladder, with its higher reed
+// on the top rung, its lower reed on the bottom one, and its bends in between.
+import ./harp { Harp, HoleNumber, hole_count }
+import ./hole { Breath }
+import ./mouth { Tone }
+import ./notes { Note, semitone }
+
+// One way to play a note. `bend` is in semitones, and is 0 for a reed's own note.
+pub data Rung { hole: HoleNumber, breath: Breath, bend: Note = 0, note: Note }
+
+pub fn Rung.is_bend(self) -> Bool { @bend > 0 }
+
+pub fn Rung.is_sounding(self, tones: [Tone]) -> Bool {
+  tones.any(tone => {
+    tone.hole == @hole and tone.breath == @breath and notes.heard_as(tone.pitch) == @note
+  })
+}
+
+pub fn ladder(harp: Harp, number: HoleNumber) -> List<Rung> {
+  spec reeds = harp.hole(number)
+
+  // The bends are exactly the semitones that lie strictly between the two reeds.
+  claim every note in 0..=127 {
+    result.any(rung => rung.is_bend() and rung.note == note)
+      == (reeds.blow < note < reeds.draw or reeds.draw < note < reeds.blow)
+  }
+
+  // Playing a rung as the chart says gives the note that's written on it.
+  claim every rung in result {
+    rung.hole == number and reeds.pitch(rung.breath, rung.bend * semitone) == rung.note * semitone
+  }
+
+  claim result.size >= 2
+  claim result[0].note == max(reeds.blow, reeds.draw)
+  claim result[result.size - 1].note == min(reeds.blow, reeds.draw)
+
+  both = harp.hole(number)
+  (higher, lower) = (both.higher_breath(), both.higher_breath().opposite())
+  var rungs: List<Rung> = [Rung { hole: number, breath: higher, note: both.reed(higher) }]
+  for i, note in both.bends() {
+    rungs.push(Rung { hole: number, breath: higher, bend: i + 1, note })
+  }
+
+  rungs.push(Rung { hole: number, breath: lower, note: both.reed(lower) })
+  rungs
+}
+
+// The number of rungs on the longest ladder.
+pub fn height(harp: Harp) -> Int {
+  var longest = 0
+  for number in 1..=hole_count { longest = max(longest, ladder(harp, number).size) }
+
+  longest
+}
+
+// How far down its hole's ladder a tone is, in hundredths of a rung.
+pub fn depth(harp: Harp, tone: Tone) -> Int {
+  rungs = ladder(harp, tone.hole)
+  if tone.breath == rungs[0].breath {
+    rungs[0].note * semitone - tone.pitch
+  } else {
+    (rungs.size - 1) * semitone
+  }
+}
+
+test "a ladder runs from the higher reed down to the lower one" {
+  expect ladder(Harp {}, 10) == [
+    Rung { hole: 10, breath: :blow, note: 96 },
+    Rung { hole: 10, breath: :blow, bend: 1, note: 95 },
+    Rung { hole: 10, breath: :blow, bend: 2, note: 94 },
+    Rung { hole: 10, breath: :draw, note: 93 },
+  ]
+  expect height(Harp {}) == 5
+}

@@ -1,0 +1,49 @@
+.chart { display: grid; grid-template-columns: repeat(10, minmax(0, 1fr)); min-height: 188px; }
+
+.ladder { position: relative; border-radius: 0 0 10px 10px; }
+.ladder.covered { background: linear-gradient(#ffffff00, #ffffff17 25%, #ffffff00); }
+
+ol { display: grid; margin: 0; padding: 0 5%; list-style: none; }
+
+/* The margins make up the 3px that a rung's height leaves out. */
+.rung {
+  position: relative;
+  display: flex;
+  align-items: center;
+  justify-content: space-between;
+  margin: 1.5px 0;
+  padding-inline: 7px;
+  border: 1px solid color-mix(in srgb, var(--breath) 55%, var(--night));
+  border-radius: 6px;
+  background: color-mix(in srgb, var(--breath) 22%, var(--night));
+  color: var(--breath);
+  font-size: 0.95rem;
+  line-height: 1;
+  white-space: nowrap;
+}
+
+.rung small { color: inherit; font-size: 0.65rem; }
+.rung sub { position: static; font-size: 0.65em; font-weight: 400; vertical-align: baseline; }
+
+.rung.bend { border-style: dashed; border-radius: 16px; background: none; }
+.rung.bend b { font-weight: 400; }
+
+.rung.sounding { background: var(--breath); box-shadow: 0 0 16px var(--breath); color: var(--night); }
+
+/* A pair of arrowheads, one on either side of the ladder. */
+.needle { position: absolute; inset-inline: -3px; transition: top 60ms; }
+
+.needle::before, .needle::after {
+  content: "";
+  position: absolute;
+  top: -6px;
+  border: 6px solid transparent;
+}
+
+.needle::before { left: 0; border-left: 8px solid #fff; }
+.needle::after { right: 0; border-right: 8px solid #fff; }
+
+@container (max-width: 720px) {
+  .rung { justify-content: center; padding-inline: 0; font-size: 0.8rem; }
+  .rung small { position: absolute; opacity: 0; }
+}

@@ -1,0 +1,100 @@
+import test_tabs { BrowserTab, css, open_tab }
+import ../helpers { along, ladder, lit_rungs, point, rung, sounding, surface, three_wide }
+
+with test_tabs
+
+// How far down the surface the needle has come to rest.
+fn needle_height(tab: BrowserTab) -> F64 {
+  top = tab.attribute(css(".needle"), "style") else ""
+  152.0 + (top.replace("top: ", "").replace("px;", "").to_float() else panic("no needle"))
+}
+
+test "the chart lists each hole's reeds, with its bends between them" {
+  tab = open_tab("/")
+  expect List.filled_by(10, i => ladder(tab, i + 1).join(", ")) == [
+    "draw D4, bend D♭4, blow C4",
+    "draw G4, bend F♯4, bend F4, blow E4",
+    "draw B4, bend B♭4, bend A4, bend A♭4, blow G4",
+    "draw D5, bend D♭5, blow C5",
+    "draw F5, blow E5",
+    "draw A5, bend A♭5, blow G5",
+    "blow C6, draw B5",
+    "blow E6, bend E♭6, draw D6",
+    "blow G6, bend F♯6, draw F6",
+    "blow C7, bend B6, bend B♭6, draw A6",
+  ]
+}
+
+test "each rung is drawn where the pointer has to be to play it" {
+  tab = open_tab("/")
+  top = tab.bounding_box(surface()).y
+  for i, box in tab.bounding_boxes(css("ol[aria-label='Hole 3'] li")) {
+    expect (box.y + box.height / 2.0 - top).is_near(rung(F64(i)), 0.5)
+  }
+}
+
+test "dragging down a ladder bends through its rungs, and stops short of the lower reed" {
+  tab = open_tab("/")
+  point(tab, 3.0, y: rung(0.0))
+  tab.pointer_down()
+  for i, name in ["draw B4", "bend B♭4", "bend A4", "bend A♭4"] {
+    point(tab, 3.0, y: rung(F64(i)))
+    expect lit_rungs(tab) == [name] and needle_height(tab) == rung(F64(i))
+  }
+
+  point(tab, 3.0, y: rung(5.5))
+  expect sounding(tab) == "draw 3" and lit_rungs(tab).is_empty()
+  expect needle_height(tab) == rung(3.5)
+  tab.pointer_up()
+  expect sounding(tab) == ""
+}
+
+test "pressing a rung breathes the way that it needs, and a key overrules that" {
+  tab = open_tab("/")
+  point(tab, 10.0, y: rung(2.0))
+  tab.pointer_down()
+  expect sounding(tab) == "blow 10" and lit_rungs(tab) == ["bend B♭6"]
+  tab.key_down("d")
+  expect lit_rungs(tab) == ["draw A6"] and needle_height(tab) == rung(3.0)
+}
+
+test "pressing the harmonica itself breathes as the player last did" {
+  tab = open_tab("/")
+  point(tab, 2.0, y: three_wide)
+  tab.pointer_down()
+  expect lit_rungs(tab) == ["draw D4", "draw G4", "draw B4"]
+  tab.pointer_up()
+  tab.press("f")
+  tab.pointer_down()
+  expect lit_rungs(tab) == ["blow C4", "blow E4", "blow G4"]
+}
+
+test "S bends the higher reed by a semitone, and leaves the lower one alone" {
+  tab = open_tab("/")
+  tab.key_down("s")
+  tab.key_down("d")
+  expect lit_rungs(tab) == ["bend D♭5"]
+  tab.key_down("f")
+  expect lit_rungs(tab) == ["blow C5"]
+}
+
+test "a bend relaxes when the pointer leaves" {
+  tab = open_tab("/")
+  point(tab, 2.0, y: rung(2.0))
+  tab.key_down("d")
+  expect lit_rungs(tab) == ["bend F4"]
+  tab.hover(css("h1"))
+  expect lit_rungs(tab) == ["draw G4"]
+}
+
+test "a second finger takes the mouth over, and an interrupted touch falls silent" {
+  tab = open_tab("/")
+  tab.finger_down(surface(), along(tab, 2.0), rung(0.0))
+  tab.finger_down(surface(), along(tab, 8.0), rung(0.0), finger: 2)
+  tab.finger_move(surface(), along(tab, 3.0), rung(1.0))
+  expect sounding(tab) == "blow 8"
+  tab.finger_up()
+  expect lit_rungs(tab) == ["blow E6"]
+  tab.cancel_touch()
+  expect sounding(tab) == ""
+}

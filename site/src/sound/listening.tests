@@ -1,0 +1,26 @@
+// Ways to measure a recording.
+import math { tau }
+
+pub const rate = 48000.0
+
+pub fn loudness(samples: [F64]) -> F64 {
+  (math.sum_of(samples, sample => sample * sample) / F64(samples.size)).sqrt()
+}
+
+// The amplitude at one frequency, through a Hann window.
+pub fn strength(samples: [F64], hertz: F64) -> F64 {
+  var real = 0.0, imaginary = 0.0
+  for i, sample in samples {
+    windowed = sample * (1.0 - (tau * F64(i) / F64(samples.size)).cos())
+    real += windowed * (tau * hertz * F64(i) / rate).cos()
+    imaginary += windowed * (tau * hertz * F64(i) / rate).sin()
+  }
+
+  2.0 * real.hypot(imaginary) / F64(samples.size)
+}
+
+// The whole number of hertz in a range at which the recording is strongest.
+pub fn strongest(samples: [F64], from: Int, to: Int) -> Int {
+  List.filled_by(to - from + 1, i => from + i).max_by(hertz => strength(samples, F64(hertz)))
+    else panic("the range is empty")
+}

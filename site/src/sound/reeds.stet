@@ -1,0 +1,78 @@
+// The whole harmonica's sound: ten voices, the breath through them, and the hands round them.
+import ../rules/harp { Harp, hole_count }
+import ../rules/hole { Breath }
+import ../rules/mouth { Tone }
+import ../rules/notes { semitone }
+import ../rules/playing { Playing }
+import ./filter { Filter, Noise, ease }
+import ./voice { Voice }
+
+// How long the tongue and the hands take to move, in seconds.
+const bend_lag = 0.035
+const cup_lag = 0.06
+
+pub type Reeds {
+  rate: F64,
+  voices: List<Voice>,
+  flow: Breath = :draw,
+  pull: F64 = 0.0,
+  cup: F64 = 0.0,
+  gain: F64 = 0.0,
+  noise: Noise,
+  hiss: Filter,
+  hands: Filter,
+}
+
+pub fn Reeds.new(rate: F64) -> Reeds {
+  Reeds {
+    rate,
+    voices: List.filled(hole_count, Voice()),
+    noise: Noise(48271.0),
+    hiss: Filter(2400.0, 0.8, rate),
+    hands: Filter(9000.0, 0.7, rate),
+  }
+}
+
+// Writes the next block of sound over a silent one.
+pub fn Reeds.fill(edit self, edit block: [F64], harp: Harp, playing: Playing) {
+  elapsed = F64(block.size) / @rate
+  tones = @follow(harp, playing, elapsed)
+  for i, edit voice in @voices {
+    tone = tones.first_where(it => it.hole == i + 1)
+    if tone is some(Tone { hole, breath, pitch }) {
+      voice.tune(pitch, harp.hole(hole).reed(breath) * semitone - pitch, @rate)
+    }
+
+    voice.add_to(edit block, tone is not none, @rate)
+  }
+
+  @cup = ease(@cup, if playing.is_cupped { 1.0 } else { 0.0 }, elapsed, cup_lag)
+  @shape(edit block, playing.lips.width())
+}
+
+// It's the pull that glides and never a pitch, so every pitch on the way comes from the rules. And
+// the air turns round only once every reed has stopped, so a blow never overlaps a draw.
+fn Reeds.follow(edit self, harp: Harp, playing: Playing, elapsed: F64) -> List<Tone> {
+  if @voices.all(voice => voice.is_silent()) {
+    @flow = playing.breath else @flow
+    @pull = F64(playing.pull)
+  }
+
+  @pull = ease(@pull, F64(playing.pull), elapsed, bend_lag)
+  if playing.breath != @flow { return [] }
+  mouth.tones(harp, playing.lips, @flow, @pull.round().to_int_clamped(0, 127 * semitone))
+}
+
+// Closing the hands sweeps a resonance down through the harmonics, which is the "wah".
+fn Reeds.shape(edit self, edit block: [F64], width: Int) {
+  @hands.tune(7000.0 * (-3.3 * @cup).exp2(), 0.7 + 1.5 * @cup, @rate)
+
+  // One breath is shared among the holes, so a chord is only a little louder than a note.
+  gain = (0.26 - 0.11 * @cup) / F64(width).pow(0.4)
+  for edit sample in block {
+    @gain += (gain - @gain) * 100.0 / @rate
+    @hiss.feed(@noise.next())
+    @hands.feed(sample + 0.16 * sample.abs() * @hiss.band)
+    sample = @gain * @hands.low
+  }
+}

@@ -1,0 +1,69 @@
+import ../rules/mouth { Mouth }
+import ./listening { loudness, rate, strength, strongest }
+
+// Each block lasts 2.7 ms.
+fn record(edit reeds: Reeds, playing: Playing, blocks: Int, tuned: Harp = Harp {}) -> List<F64> {
+  var samples = List<F64>()
+  for _ in 0..blocks {
+    var block = List.filled(128, 0.0)
+    reeds.fill(edit block, tuned, playing)
+    samples.append(block)
+  }
+
+  samples
+}
+
+fn held(playing: Playing, tuned: Harp = Harp {}) -> List<F64> {
+  var reeds = Reeds(rate)
+  _ = record(edit reeds, playing, 100, tuned)
+  record(edit reeds, playing, 40, tuned)
+}
+
+fn on(hole: harp.HoleNumber, breath: Breath?, pull: Int = 0) -> Playing {
+  Playing { lips: Mouth { first: hole, last: hole }, breath, pull }
+}
+
+test "a reed sounds at its concert pitch, and at its new one once it's retuned" {
+  expect strongest(held(on(6, :draw)), 840, 920) == 880
+  expect strongest(held(on(6, :blow)), 750, 820) == 784
+  var tuned = Harp {}
+  tuned.retune(harp.Reed { hole: 6, breath: :draw }, 1)
+  expect strongest(held(on(6, :draw), tuned: tuned), 870, 950) == 932
+}
+
+test "a bend is in tune, and the hardest pull stays above the lower reed's 392 Hz" {
+  expect strongest(held(on(3, :draw, pull: 200)), 350, 500) == 440
+  expect strongest(held(on(3, :draw, pull: 1200)), 300, 500) == 403
+}
+
+test "a chord has the notes of its own holes, and not of their neighbors or the other breath" {
+  chord = held(Playing { lips: Mouth { first: 4, last: 6 }, breath: :blow })
+  for hertz in [523.25, 659.26, 783.99] { expect strength(chord, hertz) > 0.05 }
+  for hertz in [392.0, 587.33, 698.46, 880.0] { expect strength(chord, hertz) < 0.002 }
+}
+
+test "there's silence before a breath, and again soon after it" {
+  var reeds = Reeds(rate)
+  expect loudness(record(edit reeds, on(4, none), 10)) == 0.0
+  expect loudness(record(edit reeds, on(4, :draw), 40)) > 0.1
+  _ = record(edit reeds, on(4, none), 10)
+  expect loudness(record(edit reeds, on(4, none), 10)) < 0.000001
+}
+
+test "the old reed stops before the breath turns round" {
+  var reeds = Reeds(rate)
+  _ = record(edit reeds, on(4, :draw), 40)
+  while not reeds.voices[3].is_silent() {
+    _ = record(edit reeds, on(5, :blow), 1)
+    expect reeds.voices[4].is_silent()
+  }
+
+  expect strongest(record(edit reeds, on(5, :blow), 40), 640, 710) == 659
+}
+
+test "cupped hands muffle the overtones and keep the note" {
+  open = held(on(4, :draw))
+  cupped = held(Playing { ..on(4, :draw), is_cupped: true })
+  expect strength(cupped, 5.0 * 587.33) < 0.1 * strength(open, 5.0 * 587.33)
+  expect strength(cupped, 587.33) > 0.5 * strength(open, 587.33)
+}

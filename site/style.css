@@ -26,6 +26,4 @@
 
 main { max-width: 900px; margin-inline: auto; padding: 16px; background: none; color: inherit; }
 
-h1 { font-size: 1.45rem; }
-
 .stage { margin-top: 60px; }

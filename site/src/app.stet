@@ -1,10 +1,17 @@
 // The page's frame, and the keys that work anywhere on it.
+import widgets/tooltips
 import ./rules/controls { Control }
+import ./sound/speakers { Speakers, WebAudio }
 import ./state/player
+import ./state/speaker
 import ./views/instrument { Instrument }
+import ./views/masthead { Masthead }
+
+with Speakers = WebAudio {}
 
 fn press_key(event: KeyEvent) {
   if event.ctrl or event.meta or event.alt { return }
+  speaker.wake()
   if Control.for_key(event.code) is some(control) {
     event.prevent_default()
     player.hold(control, :key)
@@ -16,8 +23,16 @@ fn release_key(event: KeyEvent) {
 }
 
 view Page() {
-  <main class="dark" on.keydown={press_key(event)} on.keyup={release_key(event)}>
-    <header class="masthead"><h1>"Night Train Harmonica"</h1></header>
+  <main
+    class="dark"
+    on.keydown={press_key(event)}
+    on.keyup={release_key(event)}
+    on.pointerdown={speaker.wake()}
+    // A finger doesn't count as permission for sound until it's lifted.
+    on.pointerup={speaker.wake()}
+  >
+    <Masthead class="masthead"/>
     <div class="stage"><Instrument/></div>
+    <tooltips.Tooltips/>
   </main>
 }

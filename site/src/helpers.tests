@@ -1,5 +1,19 @@
 // Steps and questions that the page's tests share.
 import test_tabs { BrowserTab, css }
+import ./sound/mixer { Cue }
+import ./sound/speakers { Speakers }
+
+// Stands in for the speakers, and remembers what they were last asked to play.
+pub data Listener { cue: Cue? = none, is_deaf: Bool = false }
+
+pub Listener is Speakers {
+  fn allow(self) {}
+
+  fn play(edit self, cue: Cue) -> Speakers.play {
+    @cue = cue
+    if @is_deaf { :unavailable } else { :playing }
+  }
+}
 
 // Heights on the playing surface, in pixels.
 pub const four_wide = 12.0

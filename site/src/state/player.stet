@@ -1,8 +1,8 @@
 // What the player's hands are doing, and what that makes the harmonica play.
 import ../rules/controls { Control, Held, Holder }
 import ../rules/hole { Breath }
-import ../rules/mouth
 import ../rules/notes { semitone }
+import ../rules/playing { Playing }
 import ../rules/pose { Pose }
 import ./workbench
 
@@ -14,11 +14,16 @@ var held = Held()
 var press: Press? = none
 var last_breath = Breath.draw
 
-pub live lips = @stance.mouth()
-pub live breath: Breath? = @held.breath() else @press?.breath
-pub live pull = @stance.pull + (if @held.has(:bend) { semitone } else { 0 })
-pub live is_cupped = @held.has(:cup)
-pub live tones = mouth.tones(workbench.tuned, @lips, @breath, @pull)
+pub live now = Playing {
+  lips: @stance.mouth(),
+  breath: @held.breath() else @press?.breath,
+  pull: @stance.pull + (if @held.has(:bend) { semitone } else { 0 }),
+  is_cupped: @held.has(:cup),
+}
+
+pub live lips = @now.lips
+pub live is_cupped = @now.is_cupped
+pub live tones = @now.tones(workbench.tuned)
 
 pub fn is_holding(control: Control) -> Bool { @held.has(control) }
 

@@ -1,7 +1,8 @@
 import test_tabs { css, open_tab }
-import ../helpers { four_wide, point, sounding, three_wide, two_wide }
+import ../sound/speakers { Speakers }
+import ../helpers { Listener, four_wide, point, sounding, three_wide, two_wide }
 
-with test_tabs
+with test_tabs, Speakers = Listener {}
 
 test "the hole under the pointer sounds for as long as a breath key is held" {
   tab = open_tab("/")

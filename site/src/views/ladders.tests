@@ -1,7 +1,8 @@
 import test_tabs { BrowserTab, css, open_tab }
-import ../helpers { along, ladder, lit_rungs, point, rung, sounding, surface, three_wide }
+import ../sound/speakers { Speakers }
+import ../helpers { Listener, along, ladder, lit_rungs, point, rung, sounding, surface, three_wide }
 
-with test_tabs
+with test_tabs, Speakers = Listener {}
 
 // How far down the surface the needle has come to rest.
 fn needle_height(tab: BrowserTab) -> F64 {

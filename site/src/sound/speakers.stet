@@ -1,0 +1,71 @@
+// The way out to the browser's audio. It's a port, so that a page test can listen in.
+import browser
+import sound
+import ./mixer { Cue, Mixer }
+
+pub port Speakers {
+  // A browser allows sound only after a key press or a click, so each of those has to call this.
+  allow()
+
+  // Plays a cue until the next one comes.
+  play(cue: Cue) within forever -> playing | unavailable
+}
+
+pub data WebAudio {}
+
+pub WebAudio is Speakers {
+  fn allow(self) { resume() }
+
+  fn play(self, cue: Cue) -> Speakers.play {
+    if await send(cue) { :playing } else { :unavailable }
+  }
+}
+
+var context: AudioContext? = none
+var latest: Cue? = none
+
+// This is none until the audio thread has either started or refused to.
+var is_working: Bool? = none
+
+// A browser that isn't ready leaves this waiting, so a later try mustn't queue up behind it.
+action resume() {
+  overlap if running
+
+  if @context is none and window.supports("AudioContext") {
+    @context = AudioContext(latency_hint: :interactive)
+  }
+
+  if @context is some(audio) and audio.state != :running {
+    await audio.resume() catch _ {}
+  }
+}
+
+fn send(cue: Cue) -> Bool {
+  @latest = cue
+  await until @is_working is not none
+  @is_working == true
+}
+
+// The mixer lasts only as long as the task that starts it.
+task keep_mixer {
+  run while @latest is not none
+
+  await feed_mixer()
+  @is_working = false
+}
+
+// This returns only if the mixer can't be started.
+fn feed_mixer() {
+  audio = @context else return
+  first = @latest else return
+  rate = audio.sample_rate
+  var (node, kept) =
+    await sound.keep(audio, () => Mixer(rate, first), Mixer.fill, channels: 2) else return
+  node.connect(audio.destination)
+  @is_working = true
+
+  while @latest is some(sent) {
+    await kept.run((edit it) => it.cue = copy sent)
+    await until @latest != sent
+  }
+}

@@ -1,0 +1,35 @@
+// Keeps the speakers told of what should be heard.
+import tab
+import ../sound/mixer { Cue }
+import ../sound/speakers { Speakers }
+import ./player
+import ./workbench
+
+var is_awake = false
+pub var has_failed = false
+pub var is_muted = false
+
+live cue = Cue {
+  harp: workbench.tuned,
+  playing: player.now,
+  is_muted: @is_muted or not tab.visible,
+}
+
+pub fn toggle_mute() { @is_muted = not @is_muted }
+
+pub fn wake() {
+  Speakers.allow()
+  @is_awake = true
+}
+
+task play {
+  run while @is_awake
+
+  loop {
+    sent = @cue
+    if await Speakers.play(sent) is not :playing { break }
+    await until @cue != sent
+  }
+
+  @has_failed = true
+}

@@ -1,0 +1,36 @@
+import test_tabs { open_tab, role }
+import ../helpers { Listener, point, rung }
+import ../rules/mouth { Mouth }
+import ../rules/playing { Playing }
+
+with test_tabs, Speakers = Listener {}
+
+test "the speakers are left alone until the first key, and then play what the player does" {
+  tab = open_tab("/")
+  point(tab, 3.0, y: rung(2.0))
+  expect Speakers.cue is none
+  tab.key_down("d")
+  tab.key_down("a")
+  expect Speakers.cue?.playing
+    == Playing { lips: Mouth { first: 3, last: 3 }, breath: :draw, pull: 200, is_cupped: true }
+  tab.key_up("d")
+  expect Speakers.cue?.playing.breath is none
+  expect tab.count(role(:alert)) == 0
+}
+
+test "Mute silences the page, and so does hiding its tab" {
+  tab = open_tab("/")
+  tab.click("Mute")
+  expect Speakers.cue?.is_muted == true
+  tab.click("Mute")
+  expect Speakers.cue?.is_muted == false
+  tab.hide()
+  expect Speakers.cue?.is_muted == true
+}
+
+test "a browser that has no sound says so" {
+  Speakers.is_deaf = true
+  tab = open_tab("/")
+  tab.press("d")
+  expect tab.has_text(role(:alert), "wouldn't start the sound")
+}

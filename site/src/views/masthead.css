@@ -1,0 +1,5 @@
+header { display: flex; flex-wrap: wrap; align-items: center; gap: 8px 2px; }
+
+h1 { flex: 1; margin: 0; font-size: 1.4rem; font-style: italic; letter-spacing: 0; white-space: nowrap; }
+
+.alert { flex-basis: 100%; }

@@ -24,6 +24,24 @@
 
 :root, body { background: var(--night); color: var(--ink); }
 
-main { max-width: 900px; margin-inline: auto; padding: 16px; background: none; color: inherit; }
+main {
+  display: grid;
+  grid-template: "stage masthead" auto "stage side" 1fr / minmax(0, 1fr) 350px;
+  gap: 6px 24px;
+  max-width: 1480px;
+  min-height: 100dvh;
+  margin-inline: auto;
+  padding: 16px 20px;
+  background: none;
+  color: inherit;
+}
 
-.stage { margin-top: 60px; }
+.masthead { grid-area: masthead; }
+.stage { grid-area: stage; margin-top: 60px; }
+aside { grid-area: side; }
+
+@media (max-width: 980px) {
+  :root { --overhang: 6px; }
+
+  main { grid-template: "masthead" auto "stage" auto "side" 1fr / minmax(0, 1fr); padding: 8px; }
+}

@@ -1,4 +1,5 @@
 // The page's frame, and the keys that work anywhere on it.
+import widgets/toasts
 import widgets/tooltips
 import ./rules/controls { Control }
 import ./sound/speakers { Speakers, WebAudio }
@@ -6,6 +7,7 @@ import ./state/player
 import ./state/speaker
 import ./views/instrument { Instrument }
 import ./views/masthead { Masthead }
+import ./views/reed_table { ReedTable, TuningPicker }
 
 with Speakers = WebAudio {}
 
@@ -33,6 +35,11 @@ view Page() {
   >
     <Masthead class="masthead"/>
     <div class="stage"><Instrument/></div>
+    <aside>
+      <TuningPicker/>
+      <ReedTable/>
+    </aside>
+    <toasts.ToastList/>
     <tooltips.Tooltips/>
   </main>
 }

@@ -1,8 +1,10 @@
 // What the player's hands are doing, and what that makes the harmonica play.
 import ../rules/controls { Control, Held, Holder }
+import ../rules/harp { Reed }
 import ../rules/hole { Breath }
+import ../rules/mouth { Mouth }
 import ../rules/notes { semitone }
-import ../rules/playing { Playing }
+import ../rules/playing { Gesture, Playing }
 import ../rules/pose { Pose }
 import ./workbench
 
@@ -14,13 +16,17 @@ var held = Held()
 var press: Press? = none
 var last_breath = Breath.draw
 
-pub live now = Playing {
+// What the traveler is playing unaided. The player's own breath always cuts that short.
+var shown: Playing? = none
+
+live own = Playing {
   lips: @stance.mouth(),
   breath: @held.breath() else @press?.breath,
   pull: @stance.pull + (if @held.has(:bend) { semitone } else { 0 }),
   is_cupped: @held.has(:cup),
 }
 
+pub live now = @shown else @own
 pub live lips = @now.lips
 pub live is_cupped = @now.is_cupped
 pub live tones = @now.tones(workbench.tuned)
@@ -59,6 +65,28 @@ pub fn lift(event: PointerEvent) {
 // Otherwise a pointer that left by way of the chart would leave every later note bent.
 pub fn leave(event: PointerEvent) {
   if has_the_mouth(event) { @stance.pull = 0 }
+}
+
+pub action perform(gestures: List<Gesture>) {
+  restart if running
+
+  on_exit(() => @shown = none)
+  for gesture in gestures {
+    @shown = gesture.playing
+    await sleep(gesture.length)
+  }
+}
+
+task give_way {
+  run while perform.running and @own.breath is not none
+
+  perform.stop()
+}
+
+// Even a reed that's being tried out is sounded by moving the mouth to its hole.
+pub fn try_out(reed: Reed) {
+  playing = Playing { lips: Mouth { first: reed.hole, last: reed.hole }, breath: reed.breath }
+  perform([Gesture { playing, length: 450ms }])
 }
 
 // A key that's let go in another window is never reported, and its note would drone on.

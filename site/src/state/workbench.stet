@@ -1,4 +1,22 @@
-// The harmonica, as the player has tuned it.
-import ../rules/harp { Harp }
+// The harmonica as the player has tuned it, which is kept between visits.
+import storage
+import widgets/toasts
+import ../rules/harp { Harp, Reed, Shift }
+import ../rules/tunings { Tuning }
 
-pub live tuned = Harp {}
+live saved = storage.slot("harp", Harp {})
+
+pub live tuned = @saved.value
+pub live tuning = Tuning.of(@tuned)
+
+pub fn retune(reed: Reed, semitones: Shift) { @saved.change(it => it.retune(reed, semitones)) }
+
+// A tuning of the player's own isn't in the list, so they get a chance to have it back.
+pub action choose(tuning: Tuning) {
+  overlap if running
+
+  before = @tuned
+  @saved.set(tuning.harp())
+  if Tuning.of(before) is not none { return }
+  if await toasts.show_with_button("Your own tuning was replaced.", "Undo") { @saved.set(before) }
+}

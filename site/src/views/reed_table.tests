@@ -1,0 +1,83 @@
+import test_tabs { BrowserTab, css, open_blank_tab, open_tab, wait }
+import ../helpers { Listener, ladder, lit_rungs, sounding }
+import ../sound/speakers { Speakers }
+
+with test_tabs, Speakers = Listener {}
+
+fn open_bench() -> BrowserTab { open_tab("/") }
+
+fn row(tab: BrowserTab, hole: Int) -> Text {
+  tab.texts(css(".reeds tbody tr:nth-child({hole}) :is(b, .bends)")).join(", ")
+}
+
+test "widening a hole's gap adds a bend that can be played, and is kept after a reload" {
+  tab = open_bench()
+  expect row(tab, 5) == "E5, F5, none" and row(tab, 3) == "G4, B4, B♭ A A♭"
+  tab.click("Raise draw 4")
+  expect row(tab, 4) == "C5, E♭5, D D♭" and tab.texts(css(".retuned")) == ["E♭5"]
+  expect Speakers.cue?.harp.hole(4).draw == 75
+  tab.reload()
+  expect ladder(tab, 4) == ["draw E♭5", "bend D5", "bend D♭5", "blow C5"]
+  tab.key_down("s")
+  tab.key_down("d")
+  expect lit_rungs(tab) == ["bend D5"]
+}
+
+test "a reed that's tuned past its partner takes over the bends, and stops at its limit" {
+  tab = open_bench()
+  tab.click("Raise blow 5")
+  expect ladder(tab, 5) == ["draw F5", "blow F5"]
+  for _ in 0..3 { tab.click("Raise blow 5") }
+  expect ladder(tab, 5) == ["blow A♭5", "bend G5", "bend F♯5", "draw F5"]
+  expect tab.is_disabled("Raise blow 5") and tab.is_enabled("Lower blow 5")
+}
+
+test "a retuned reed is sounded briefly, unless the player takes a breath of their own" {
+  tab = open_bench()
+  tab.click("Lower draw 7")
+  wait(300ms)
+  tab.click("Lower draw 7")
+  wait(300ms)
+  expect sounding(tab) == "draw 7" and lit_rungs(tab) == ["draw A5"]
+  wait(200ms)
+  expect sounding(tab) == ""
+
+  tab.click("Lower draw 7")
+  tab.key_down("f")
+  expect sounding(tab) == "blow 4"
+  tab.click("Raise draw 7")
+  expect sounding(tab) == "blow 4"
+}
+
+test "a named tuning retunes the reeds, and is recognized when it's reached by hand" {
+  tab = open_bench()
+  tab.type("Tuning", "Paddy Richter")
+  expect ladder(tab, 3) == ["draw B4", "bend B♭4", "blow A4"] and not tab.is_visible("Undo")
+  tab.click("Lower blow 3")
+  expect tab.value("Tuning") == ""
+  tab.click("Lower blow 3")
+  expect tab.value("Tuning") == "richter"
+}
+
+test "a tuning of one's own can be had back after it's replaced" {
+  tab = open_bench()
+  tab.click("Lower blow 1")
+  tab.type("Tuning", "Country")
+  expect row(tab, 1) == "C4, D4, D♭" and row(tab, 5) == "E5, F♯5, F"
+  tab.click("Undo")
+  expect row(tab, 1) == "B3, D4, D♭ C" and row(tab, 5) == "E5, F5, none"
+}
+
+test "two tabs retune the same harmonica" {
+  (first, second) = (open_bench(), open_bench())
+  first.click("Raise draw 1")
+  second.click("Lower blow 1")
+  expect row(first, 1) == "B3, E♭4, D D♭ C" and row(second, 1) == row(first, 1)
+}
+
+test "a saved tuning that's out of range gives way to the factory's" {
+  tab = open_blank_tab()
+  tab.store(:local, "harp", `{"blow":[90,0,0,0,0,0,0,0,0,0]}`)
+  tab.visit("/")
+  expect ladder(tab, 1) == ["draw D4", "bend D♭4", "blow C4"]
+}

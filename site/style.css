@@ -11,6 +11,8 @@
   --faint: #a5a9c2;
   --blow: #f4b860;
   --draw: #72d6c0;
+  --blue: #7ea6ff;
+  --loss: #e8929a;
   --skin: #c98d62;
   --skin-shade: #96603f;
   --font-heading: "Iowan Old Style", "Palatino Linotype", Georgia, "Liberation Serif", serif;

@@ -5,6 +5,7 @@ import ./rules/controls { Control }
 import ./sound/speakers { Speakers, WebAudio }
 import ./state/player
 import ./state/speaker
+import ./views/blues_notes { BluesNotes }
 import ./views/instrument { Instrument }
 import ./views/masthead { Masthead }
 import ./views/reed_table { ReedTable, TuningPicker }
@@ -36,6 +37,7 @@ view Page() {
     <Masthead class="masthead"/>
     <div class="stage"><Instrument/></div>
     <aside>
+      <BluesNotes/>
       <TuningPicker/>
       <ReedTable/>
     </aside>

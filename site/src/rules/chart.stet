@@ -10,6 +10,12 @@ pub data Rung { hole: HoleNumber, breath: Breath, bend: Note = 0, note: Note }
 
 pub fn Rung.is_bend(self) -> Bool { @bend > 0 }
 
+// A rung in harmonica tablature, where a minus is a draw and each tick is a semitone of bend.
+pub fn Rung.tab(self) -> Text {
+  ticks = if @bend <= 3 { "′".repeat(@bend) } else { "↓{@bend}" }
+  "{if @breath == :draw { "−" } else { "" }}{@hole}{ticks}"
+}
+
 pub fn Rung.is_sounding(self, tones: [Tone]) -> Bool {
   tones.any(tone => {
     tone.hole == @hole and tone.breath == @breath and notes.heard_as(tone.pitch) == @note
@@ -45,6 +51,30 @@ pub fn ladder(harp: Harp, number: HoleNumber) -> List<Rung> {
   rungs
 }
 
+// Whether a note is one of some hole's reeds, or lies between them.
+pub spec fn spans(harp: Harp, note: Int) -> Bool {
+  any number in 1..=10 {
+    harp.hole(number).blow <= note <= harp.hole(number).draw
+      or harp.hole(number).draw <= note <= harp.hole(number).blow
+  }
+}
+
+// The way to play a note that takes the least bending, and then the one on the lowest hole.
+pub fn way_to_play(harp: Harp, note: Note) -> Rung? {
+  claim (result is not none) == spans(harp, note)
+  claim if result is some(rung) {
+    rung.note == note and harp.hole(rung.hole).pitch(rung.breath, rung.bend * 100) == note * 100
+  }
+
+  var best: Rung? = none
+  for number in 1..=hole_count {
+    rung = ladder(harp, number).first_where(it => it.note == note) else continue
+    if best is none or rung.bend < (best?.bend else 0) { best = rung }
+  }
+
+  best
+}
+
 // The number of rungs on the longest ladder.
 pub fn height(harp: Harp) -> Int {
   var longest = 0
@@ -71,4 +101,13 @@ test "a ladder runs from the higher reed down to the lower one" {
     Rung { hole: 10, breath: :draw, note: 93 },
   ]
   expect height(Harp {}) == 5
+}
+
+test "a note is played on a reed if there's one for it" {
+  expect [67, 69, 84, 94].map(note => way_to_play(Harp {}, note)?.tab() else "")
+    == ["−2", "−3′′", "7", "10′′"]
+  expect way_to_play(Harp { blow: [0, 0, 0, -3, 0, 0, 0, 0, 0, 0] }, 69)?.tab() == "4"
+  expect way_to_play(Harp { blow: [0, 0, -2, 0, 0, 0, 0, 0, 0, 0] }, 68)?.tab() == "−3′′′"
+  expect way_to_play(Harp { blow: [-4, 0, 0, 0, 0, 0, 0, 0, 0, 0] }, 57)?.tab() == "−1↓5"
+  expect way_to_play(Harp {}, 63) is none
 }

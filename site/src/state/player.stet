@@ -30,6 +30,7 @@ pub live now = @shown else @own
 pub live lips = @now.lips
 pub live is_cupped = @now.is_cupped
 pub live tones = @now.tones(workbench.tuned)
+pub live heard = @tones.filter_map(tone => notes.heard_as(tone.pitch))
 
 pub fn is_holding(control: Control) -> Bool { @held.has(control) }
 

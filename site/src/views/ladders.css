@@ -47,3 +47,15 @@ ol { display: grid; margin: 0; padding: 0 5%; list-style: none; }
   .rung { justify-content: center; padding-inline: 0; font-size: 0.8rem; }
   .rung small { position: absolute; opacity: 0; }
 }
+
+.rung.blue::after {
+  content: "";
+  position: absolute;
+  top: -3px;
+  right: -2px;
+  width: 10px;
+  height: 10px;
+  border: 1.5px solid var(--night);
+  border-radius: 50%;
+  background: var(--blue);
+}

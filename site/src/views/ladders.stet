@@ -1,4 +1,5 @@
 // The chart that hangs under the holes, with a needle on each ladder that's sounding.
+import ../rules/blues
 import ../rules/chart { Rung }
 import ../rules/harp { HoleNumber, hole_count }
 import ../rules/notes
@@ -32,6 +33,7 @@ view RungLabel(rung: Rung, height: Int) {
   <li
     class="rung"
     class.bend={rung.is_bend()}
+    class.blue={blues.is_blue(rung.note, workbench.root)}
     class.sounding={rung.is_sounding(player.tones)}
     data-breath={rung.breath.name}
     style.height="{height - 3}px"

@@ -1,0 +1,50 @@
+import test_tabs { BrowserTab, css, open_tab }
+import ../helpers { Listener }
+import ../sound/speakers { Speakers }
+
+with test_tabs, Speakers = Listener {}
+
+fn open_bench() -> BrowserTab { open_tab("/") }
+
+fn summary(tab: BrowserTab) -> List<Text> { tab.texts(css(".reach, .gain, .loss")) }
+
+test "the blues in G is listed with the way to play each note" {
+  tab = open_bench()
+  expect summary(tab) == ["17 of 19 notes in reach"]
+  expect tab.texts(css(".tile")).join(", ")
+    == "C4 1, D♭4 −1′, D4 −1, F4 −2′′, G4 −2, B♭4 −3′, C5 4, D♭5 −4′, D5 −4, F5 −5, G5 6, "
+      + "B♭5 none, C6 7, D♭6 none, D6 −8, F6 −9, G6 9, B♭6 10′′, C7 10"
+  expect tab.texts(css("ol[aria-label='Hole 3'] .blue")) == ["bend B♭4", "blow G4"]
+}
+
+test "retuning shows the notes that it gains and those that it loses" {
+  tab = open_bench()
+  tab.click("Raise blow 7")
+  expect summary(tab) == ["18 of 19 notes in reach", "Gained D♭6."]
+  expect tab.texts(css(".tile.gained")) == ["D♭6 7"]
+  tab.click("Raise blow 4")
+  expect summary(tab) == ["17 of 19 notes in reach", "Gained D♭6.", "Lost C5."]
+}
+
+test "a note that's reached below the usual range joins the list" {
+  tab = open_bench()
+  tab.click("Lower blow 1")
+  tab.click("Lower blow 1")
+  expect summary(tab) == ["18 of 20 notes in reach", "Gained B♭3."]
+}
+
+test "another key has other blues notes, and is remembered" {
+  tab = open_bench()
+  tab.type("Blues key", "C")
+  tab.reload()
+  expect tab.texts(css(".tile.missing b")) == ["E♭4", "E♭5", "F♯5", "B♭5"]
+  expect summary(tab) == ["15 of 19 notes in reach"]
+  expect tab.texts(css("ol[aria-label='Hole 2'] .blue")) == ["draw G4", "bend F♯4", "bend F4"]
+}
+
+test "the D key plays, and doesn't choose the key of D, while that list has the focus" {
+  tab = open_bench()
+  tab.focus("Blues key")
+  tab.key_down("d")
+  expect tab.texts(css(".tile.sounding")) == ["D5 −4"] and tab.value("Blues key") == "7"
+}

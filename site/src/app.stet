@@ -2,6 +2,7 @@
 import widgets/toasts
 import widgets/tooltips
 import ./rules/controls { Control }
+import ./scene/compartment { Compartment }
 import ./sound/speakers { Speakers, WebAudio }
 import ./state/player
 import ./state/speaker
@@ -35,7 +36,10 @@ view Page() {
     on.pointerup={speaker.wake()}
   >
     <Masthead class="masthead"/>
-    <div class="stage"><Instrument/></div>
+    <div class="stage">
+      <div class="view"><Compartment/></div>
+      <Instrument/>
+    </div>
     <aside>
       <BluesNotes/>
       <TuningPicker/>

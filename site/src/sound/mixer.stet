@@ -1,23 +1,45 @@
 // Everything that's heard, mixed to stereo. This runs on the browser's audio thread.
+import ../rules/blues { Root }
 import ../rules/harp { Harp }
 import ../rules/playing { Playing }
+import ./bass { Bass }
+import ./rails { Rails }
 import ./reeds { Reeds }
 import ./room { Room }
+import ./shuffle { Shuffle }
 
 // What the page wants to be heard. It sends a new one whenever any of it changes.
-pub data Cue { harp: Harp, playing: Playing, is_muted: Bool = false }
+pub data Cue {
+  harp: Harp,
+  playing: Playing,
+  has_rails: Bool = false,
+  bass_key: Root? = none,
+  is_muted: Bool = false,
+}
 
 pub type Mixer {
   pub cue: Cue,
   rate: F64,
   reeds: Reeds,
   room: Room,
+  shuffle: Shuffle,
+  rails: Rails,
+  bass: Bass,
+  rails_volume: F64 = 0.0,
   volume: F64 = 0.0,
   block: List<F64> = [],
 }
 
 pub fn Mixer.new(rate: F64, cue: Cue) -> Mixer {
-  Mixer { cue, rate, reeds: Reeds(rate), room: Room(rate) }
+  Mixer {
+    cue,
+    rate,
+    reeds: Reeds(rate),
+    room: Room(rate),
+    shuffle: Shuffle(rate),
+    rails: Rails(rate),
+    bass: Bass(rate),
+  }
 }
 
 // The samples alternate between left and right.
@@ -25,14 +47,28 @@ pub fn Mixer.fill(edit self, edit output: [F32]) {
   if @block.size != output.size / 2 { @block = List.filled(output.size / 2, 0.0) }
   @block.fill(0.0)
   @reeds.fill(edit @block, @cue.harp, @cue.playing)
+  @keep_time()
 
-  volume = if @cue.is_muted { 0.0 } else { 1.0 }
-  for i, sample in @block {
-    @volume += (volume - @volume) * 60.0 / @rate
-    (left, right) = @room.next(sample)
-    output[2 * i] = F32(@volume * limited(sample + left))
-    output[2 * i + 1] = F32(@volume * limited(sample + right))
+  for i, reeds in @block {
+    @volume = faded(@volume, not @cue.is_muted, @rate)
+    @rails_volume = faded(@rails_volume, @cue.has_rails, @rate)
+    near = reeds + @rails_volume * @rails.next()
+    (left, right) = @room.next(near)
+    bass = @bass.next()
+    output[2 * i] = F32(@volume * limited(near + left + bass))
+    output[2 * i + 1] = F32(@volume * limited(near + right + 0.7 * bass))
   }
+}
+
+fn Mixer.keep_time(edit self) {
+  tick = @shuffle.advance(@block.size) else return
+  @rails.tick(tick)
+  if @cue.bass_key is some(root) { @bass.tick(tick, root) }
+}
+
+// A sound that's switched on or off fades for a moment, since a sudden change would click.
+fn faded(volume: F64, is_on: Bool, rate: F64) -> F64 {
+  (volume + (if is_on { 20.0 } else { -20.0 }) / rate).clamp(0.0, 1.0)
 }
 
 // This rounds off a peak that would otherwise clip, and leaves quieter sound nearly as it is.

@@ -32,8 +32,24 @@ test "a note reaches both ears, and its echo dies away" {
   expect loudness(record(edit mixer, 15).0) < 0.0001
 }
 
+test "the rails knock on the beat, and stay well under the harmonica" {
+  var mixer = Mixer(rate, Cue { ..resting, has_rails: true })
+  (rails, _) = record(edit mixer, 300)
+  second_beat = 30_000
+  expect loudness(rails[second_beat..second_beat + 1500])
+    > 1.5 * loudness(rails[second_beat - 3000..second_beat - 1500])
+
+  mixer = Mixer(rate, drawing)
+  expect 0.005 < loudness(rails) < loudness(record(edit mixer, 100).0) / 6.0
+}
+
+test "the bass starts on the root of its key" {
+  var mixer = Mixer(rate, Cue { ..resting, bass_key: 9 })
+  expect strongest(record(edit mixer, 140).0, 80, 160) == 110
+}
+
 test "muting silences everything" {
-  var mixer = Mixer(rate, drawing)
+  var mixer = Mixer(rate, Cue { ..drawing, has_rails: true, bass_key: 7 })
   _ = record(edit mixer, 40)
   mixer.cue.is_muted = true
   _ = record(edit mixer, 80)

@@ -7,13 +7,21 @@ import ./workbench
 
 var is_awake = false
 pub var has_failed = false
+pub var has_rails = true
+pub var has_bass = false
 pub var is_muted = false
 
 live cue = Cue {
   harp: workbench.tuned,
   playing: player.now,
+  has_rails: @has_rails,
+  bass_key: if @has_bass { workbench.root } else { none },
   is_muted: @is_muted or not tab.visible,
 }
+
+pub fn toggle_rails() { @has_rails = not @has_rails }
+
+pub fn toggle_bass() { @has_bass = not @has_bass }
 
 pub fn toggle_mute() { @is_muted = not @is_muted }
 

@@ -18,6 +18,17 @@ test "the speakers are left alone until the first key, and then play what the pl
   expect tab.count(role(:alert)) == 0
 }
 
+test "the rails are heard until they're switched off, and the bass follows the key of the blues" {
+  tab = open_tab("/")
+  tab.press("d")
+  expect Speakers.cue?.has_rails == true and Speakers.cue?.bass_key is none
+  tab.click("Rails")
+  tab.click("Bass")
+  expect Speakers.cue?.has_rails == false and Speakers.cue?.bass_key == 7
+  tab.type("Blues key", "D")
+  expect Speakers.cue?.bass_key == 2
+}
+
 test "Mute silences the page, and so does hiding its tab" {
   tab = open_tab("/")
   tab.click("Mute")

@@ -5,19 +5,33 @@ import ../state/speaker
 pub view Masthead(...header) {
   <header ...>
     <h1>"Night Train Harmonica"</h1>
-    <button
-      class="ghost icon"
-      aria-label="Mute"
-      aria-pressed={speaker.is_muted}
-      data-tip="Mute"
-      on.click={speaker.toggle_mute()}
-    >
-      <Icon name={if speaker.is_muted { icons.volume_x } else { icons.volume_2 }}/>
-    </button>
+    <div class="switches" role="group" aria-label="Sound">
+      <Switch
+        is_on={speaker.has_rails}
+        data-tip="The wheels keep time"
+        on.click={speaker.toggle_rails()}
+      >
+        <Icon name={icons.train_track}/>"Rails"
+      </Switch>
+      <Switch
+        is_on={speaker.has_bass}
+        data-tip="A neighbor plays twelve bars in the key of your blues"
+        on.click={speaker.toggle_bass()}
+      >
+        <Icon name={icons.guitar}/>"Bass"
+      </Switch>
+      <Switch is_on={speaker.is_muted} on.click={speaker.toggle_mute()}>
+        <Icon name={icons.volume_x}/>"Mute"
+      </Switch>
+    </div>
     if speaker.has_failed {
       <p class="alert warning" role="alert">
         "This browser wouldn't start the sound. It needs Web Audio, on a secure (https) page."
       </p>
     }
   </header>
+}
+
+view Switch(is_on: Bool, children: view(), ...button) {
+  <button class="switch small" aria-pressed={is_on} ...>children()</button>
 }

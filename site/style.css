@@ -40,7 +40,7 @@ main {
 
 .masthead { grid-area: masthead; }
 .stage { grid-area: stage; }
-.view { aspect-ratio: 3; margin-bottom: 50px; overflow: hidden; border-radius: 14px; }
+.view { aspect-ratio: 3; overflow: hidden; border-radius: 14px; }
 aside { grid-area: side; }
 
 @media (max-width: 980px) {

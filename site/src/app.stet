@@ -9,6 +9,7 @@ import ./state/speaker
 import ./views/blues_notes { BluesNotes }
 import ./views/instrument { Instrument }
 import ./views/masthead { Masthead }
+import ./views/readout { Readout }
 import ./views/reed_table { ReedTable, TuningPicker }
 
 with Speakers = WebAudio {}
@@ -38,6 +39,7 @@ view Page() {
     <Masthead class="masthead"/>
     <div class="stage">
       <div class="view"><Compartment/></div>
+      <Readout/>
       <Instrument/>
     </div>
     <aside>

@@ -2,6 +2,7 @@
 import ../rules/controls { Control, Held, Holder }
 import ../rules/harp { Reed }
 import ../rules/hole { Breath }
+import ../rules/lungs { Air }
 import ../rules/mouth { Mouth }
 import ../rules/notes { semitone }
 import ../rules/playing { Gesture, Playing }
@@ -15,13 +16,23 @@ var stance = Pose {}
 var held = Held()
 var press: Press? = none
 var last_breath = Breath.draw
+pub var air: Air = lungs.at_rest
 
 // What the traveler is playing unaided. The player's own breath always cuts that short.
 var shown: Playing? = none
 
+live effort: Breath? = @held.breath() else @press?.breath
+
+// The way that the player is trying to breathe, if their lungs can go no further.
+pub live spent_breath: Breath? = if @effort is some(way) and not lungs.allow(@air, way) {
+  way
+} else {
+  none
+}
+
 live own = Playing {
   lips: @stance.mouth(),
-  breath: @held.breath() else @press?.breath,
+  breath: if @spent_breath is none { @effort } else { none },
   pull: @stance.pull + (if @held.has(:bend) { semitone } else { 0 }),
   is_cupped: @held.has(:cup),
 }
@@ -68,6 +79,15 @@ pub fn leave(event: PointerEvent) {
   if has_the_mouth(event) { @stance.pull = 0 }
 }
 
+task breathe {
+  run while @effort is not none or @air != lungs.at_rest
+
+  loop {
+    await sleep(100ms)
+    @air = lungs.after(@air, @effort, 100)
+  }
+}
+
 pub action perform(gestures: List<Gesture>) {
   restart if running
 
@@ -79,7 +99,7 @@ pub action perform(gestures: List<Gesture>) {
 }
 
 task give_way {
-  run while perform.running and @own.breath is not none
+  run while perform.running and @effort is not none
 
   perform.stop()
 }

@@ -1,0 +1,16 @@
+/* Its height is fixed, so that nothing it says can move the harmonica under the pointer. */
+.readout { display: flex; align-items: center; gap: 16px; height: 40px; margin-bottom: 30px; }
+
+.now { flex: 1; margin: 0; color: var(--breath, var(--faint)); line-height: 1.2; }
+.now strong { margin-inline-end: 4px; font: 700 1.35rem/1 var(--font-heading); }
+
+label { display: flex; align-items: center; gap: 8px; color: var(--faint); font-size: 0.8rem; }
+meter { width: clamp(48px, 9vw, 110px); }
+meter::-webkit-meter-bar { background: var(--line); }
+meter::-webkit-meter-optimum-value { background: var(--faint); transition: width 100ms linear; }
+meter::-moz-meter-bar { background: var(--faint); }
+
+@media (max-width: 640px) {
+  .now { font-size: 0.8rem; }
+  .now strong { font-size: 1rem; }
+}

@@ -1,0 +1,24 @@
+// The line over the harmonica, which says what's sounding and how much breath is left.
+import ../rules/caption
+import ../rules/lungs
+import ../state/player
+import ../state/workbench
+
+pub view Readout() {
+  <div class="readout">
+    <p class="now" data-breath={player.now.breath?.name}>
+      if player.now.breath is some(breath) {
+        <strong>"{caption.pitches(player.tones)} "</strong>
+        {caption.place(breath, player.lips)}
+        if caption.bend(workbench.tuned, player.tones) is some(bend) { ", {bend}" }
+      } else {
+        match player.spent_breath {
+          some(:draw) => "Your lungs are full. Blow, or rest."
+          some(:blow) => "You're out of air. Draw, or rest."
+          none => "Press any note, or point and hold D or F."
+        }
+      }
+    </p>
+    <label>"Lungs" <meter min="0" max={lungs.capacity} value={player.air}></meter></label>
+  </div>
+}

@@ -1,0 +1,47 @@
+import test_tabs { BrowserTab, css, open_tab, wait }
+import ../helpers { Listener, point, rung, sounding, three_wide }
+import ../sound/speakers { Speakers }
+
+with test_tabs, Speakers = Listener {}
+
+fn words(tab: BrowserTab) -> Text { tab.texts(css(".now")).join("") }
+
+test "the readout names a chord, a bend, and the cracks between notes" {
+  tab = open_tab("/")
+  tab.key_down("d")
+  point(tab, 2.0, y: three_wide)
+  expect words(tab) == "D4 G4 B4 draw 1–3"
+  tab.key_down("s")
+  expect words(tab) == "D♭4 F♯4 B♭4 draw 1–3, bent 1 semitone"
+  tab.key_up("s")
+  point(tab, 3.0, y: rung(2.0))
+  expect words(tab) == "A4 draw 3, bent 2 semitones"
+  point(tab, 3.0, y: rung(0.5))
+  expect words(tab) == "B4~B♭4 draw 3, bent 50 cents"
+  point(tab, 5.0, y: rung(3.0))
+  expect words(tab) == "F5~E5 draw 5, bent as far as it goes"
+}
+
+test "a long draw fills the lungs and falls silent, and a blow makes room again" {
+  tab = open_tab("/")
+  tab.key_down("d")
+  wait(7950ms)
+  expect sounding(tab) == "draw 4"
+  wait(1s)
+  expect words(tab) == "Your lungs are full. Blow, or rest." and sounding(tab) == ""
+  expect Speakers.cue?.playing.breath is none
+  tab.key_down("f")
+  wait(15s)
+  expect words(tab) == "C5 blow 4" and tab.attribute(css("meter"), "value") == "1000"
+  wait(2s)
+  expect words(tab) == "You're out of air. Draw, or rest."
+}
+
+test "resting brings the lungs back to half full" {
+  tab = open_tab("/")
+  tab.key_down("f")
+  wait(9s)
+  tab.key_up("f")
+  wait(2100ms)
+  expect tab.attribute(css("meter"), "value") == "8000"
+}

@@ -1,11 +1,17 @@
 // All that a player is doing to the harmonica at one moment.
+import ./chart { Rung }
 import ./harp { Harp }
 import ./hole { Breath, Pull }
 import ./mouth { Mouth, Tone }
+import ./notes { semitone }
 
 pub data Playing { lips: Mouth, breath: Breath? = none, pull: Pull = 0, is_cupped: Bool = false }
 
-// One thing that the traveler plays unaided, such as a note of a tune that's being shown.
-pub data Gesture { playing: Playing, length: Duration }
+// One thing that the traveler plays unaided. If it's part of a lesson, it says which step.
+pub data Gesture { playing: Playing, length: Duration, step: Int? = none }
 
 pub fn Playing.tones(self, harp: Harp) -> List<Tone> { mouth.tones(harp, @lips, @breath, @pull) }
+
+pub fn Playing.uses_rung(self, rung: Rung) -> Bool {
+  @lips.covers(rung.hole) and @breath == rung.breath and @pull == rung.bend * semitone
+}

@@ -1,0 +1,65 @@
+// One thing that a lesson asks the player to play.
+import ./caption
+import ./chart
+import ./harp { Harp }
+import ./hole { Breath }
+import ./mouth { Mouth }
+import ./notes { Note, semitone }
+import ./playing { Playing }
+
+// A note may be played on any hole that has it, so a tune still works once the reeds are retuned. A
+// chord is asked for by its holes, and may also say how to hold the hands.
+pub type Target = note(Note) | chord(lips: Mouth, breath: Breath, is_cupped: Bool?)
+
+pub fn Target.is_met_by(self, harp: Harp, playing: Playing) -> Bool {
+  match self {
+    :note(note) => playing.tones(harp) is [tone] and notes.heard_as(tone.pitch) == note
+    :chord(lips, breath, is_cupped) => playing.lips == lips
+      and playing.breath == breath
+      and (is_cupped is none or is_cupped == playing.is_cupped)
+  }
+}
+
+// How to play it on this harmonica, or none if it's out of reach.
+pub fn Target.way(self, harp: Harp) -> Playing? {
+  // A player who does as they're shown is never stuck.
+  claim if result is some(playing) { @is_met_by(harp, playing) }
+  claim (result is none) == (self is :note(note) and not chart.spans(harp, note))
+
+  match self {
+    :note(note) => {
+      rung = try chart.way_to_play(harp, note)
+      lips = Mouth { first: rung.hole, last: rung.hole }
+      Playing { lips, breath: rung.breath, pull: rung.bend * semitone }
+    }
+    :chord(lips, breath, is_cupped) => Playing { lips, breath, is_cupped: is_cupped else false }
+  }
+}
+
+// The target in tablature, as in "−3′" or "123".
+pub fn Target.tab(self, harp: Harp) -> Text {
+  match self {
+    :note(note) => chart.way_to_play(harp, note)?.tab() else "?"
+    :chord(lips, breath, _) => {
+      holes = List.filled_by(lips.width(), i => "{lips.first + i}").join("")
+      if breath == :draw { "−{holes}" } else { holes }
+    }
+  }
+}
+
+pub fn Target.name(self) -> Text {
+  match self {
+    :note(note) => notes.name(note)
+    :chord(_, _, some(true)) => "cupped"
+    :chord(_, _, some(false)) => "open"
+    :chord(_, _, none) => "chord"
+  }
+}
+
+// The target in words, as in "draw 3, bent 1 semitone".
+pub fn Target.instruction(self, harp: Harp) -> Text {
+  way = @way(harp) else return "retune to reach {@name()}"
+  place = caption.place(way.breath else panic("a way to play has a breath"), way.lips)
+  if self is :chord(_, _, some(_)) { return "{place}, {@name()}" }
+  if caption.bend(harp, way.tones(harp)) is some(bend) { "{place}, {bend}" } else { place }
+}

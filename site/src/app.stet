@@ -6,11 +6,10 @@ import ./scene/compartment { Compartment }
 import ./sound/speakers { Speakers, WebAudio }
 import ./state/player
 import ./state/speaker
-import ./views/blues_notes { BluesNotes }
 import ./views/instrument { Instrument }
 import ./views/masthead { Masthead }
 import ./views/readout { Readout }
-import ./views/reed_table { ReedTable, TuningPicker }
+import ./views/side { Side }
 
 with Speakers = WebAudio {}
 
@@ -42,11 +41,7 @@ view Page() {
       <Readout/>
       <Instrument/>
     </div>
-    <aside>
-      <BluesNotes/>
-      <TuningPicker/>
-      <ReedTable/>
-    </aside>
+    <Side/>
     <toasts.ToastList/>
     <tooltips.Tooltips/>
   </main>

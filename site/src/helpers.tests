@@ -1,5 +1,5 @@
 // Steps and questions that the page's tests share.
-import test_tabs { BrowserTab, css }
+import test_tabs { BrowserTab, css, open_tab }
 import ./sound/mixer { Cue }
 import ./sound/speakers { Speakers }
 
@@ -20,6 +20,12 @@ pub const four_wide = 12.0
 pub const three_wide = 36.0
 pub const two_wide = 60.0
 pub const on_the_holes = 100.0
+
+pub fn open_bench() -> BrowserTab {
+  tab = open_tab("/")
+  tab.click("Retune")
+  tab
+}
 
 pub fn surface() -> Text { css(".surface") }
 

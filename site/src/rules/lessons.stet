@@ -21,11 +21,11 @@ pub table Lesson | title: Str {
 pub Lesson is Json
 
 pub table advice(lesson: Lesson) -> Str {
-  :scale        => "Point at a hole, and hold F to blow or D to draw. Or just press the note that has a ring round it. Take care at hole 7, where the breath turns round."
+  :scale        => "Press the note that has a ring round it, or point at its hole and hold Blow (F) or Draw (D). Take care at hole 7, where the breath turns round."
   :chug         => "Move up onto the metal cover to take in more holes. With three in your mouth, pant like the engine: in, in, out, out."
   :going_home   => "Dvořák’s tune for the homesick, on three holes. Take a fresh breath for a note that comes twice."
-  :whistle      => "Draw on two holes at once, and keep drawing. Hold A to close your hands, and let go to open them."
-  :first_bend   => "Hole 4’s reeds are a tone apart, so one note hides between them. While you draw, slide down its ladder, or hold S."
+  :whistle      => "Draw on two holes at once, and keep drawing. Hold Cup (A) to close your hands, and let go to open them."
+  :first_bend   => "Hole 4’s reeds are a tone apart, so one note hides between them. While you draw, slide down its ladder, or hold Bend (S)."
   :blues_scale  => "Six notes and the octave, from hole 2 upward. Two of them have no reed of their own, and have to be bent for."
   :missing_note => "No factory hole has B♭5 between its reeds. Raise draw 6 twice, and the wider gap lets it in as a bend."
   :sunrise      => "At the top, the blow reed is the higher one, so that’s the one that bends. Start there, and tumble all the way home."

@@ -19,7 +19,7 @@ var last_breath = Breath.draw
 pub var air: Air = lungs.at_rest
 
 // What the traveler is playing unaided. The player's own breath always cuts that short.
-var shown: Playing? = none
+var shown: Gesture? = none
 
 live effort: Breath? = @held.breath() else @press?.breath
 
@@ -30,14 +30,15 @@ pub live spent_breath: Breath? = if @effort is some(way) and not lungs.allow(@ai
   none
 }
 
-live own = Playing {
+pub live own = Playing {
   lips: @stance.mouth(),
   breath: if @spent_breath is none { @effort } else { none },
   pull: @stance.pull + (if @held.has(:bend) { semitone } else { 0 }),
   is_cupped: @held.has(:cup),
 }
 
-pub live now = @shown else @own
+pub live now = @shown?.playing else @own
+pub live shown_step = @shown?.step
 pub live lips = @now.lips
 pub live is_cupped = @now.is_cupped
 pub live tones = @now.tones(workbench.tuned)
@@ -93,7 +94,7 @@ pub action perform(gestures: List<Gesture>) {
 
   on_exit(() => @shown = none)
   for gesture in gestures {
-    @shown = gesture.playing
+    @shown = gesture
     await sleep(gesture.length)
   }
 }

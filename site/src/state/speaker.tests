@@ -25,6 +25,7 @@ test "the rails are heard until they're switched off, and the bass follows the k
   tab.click("Rails")
   tab.click("Bass")
   expect Speakers.cue?.has_rails == false and Speakers.cue?.bass_key == 7
+  tab.click("Retune")
   tab.type("Blues key", "D")
   expect Speakers.cue?.bass_key == 2
 }

@@ -1,10 +1,8 @@
-import test_tabs { BrowserTab, css, open_tab }
-import ../helpers { Listener }
+import test_tabs { BrowserTab, css }
+import ../helpers { Listener, open_bench }
 import ../sound/speakers { Speakers }
 
 with test_tabs, Speakers = Listener {}
-
-fn open_bench() -> BrowserTab { open_tab("/") }
 
 fn summary(tab: BrowserTab) -> List<Text> { tab.texts(css(".reach, .gain, .loss")) }
 
@@ -37,6 +35,7 @@ test "another key has other blues notes, and is remembered" {
   tab = open_bench()
   tab.type("Blues key", "C")
   tab.reload()
+  tab.click("Retune")
   expect tab.texts(css(".tile.missing b")) == ["E♭4", "E♭5", "F♯5", "B♭5"]
   expect summary(tab) == ["15 of 19 notes in reach"]
   expect tab.texts(css("ol[aria-label='Hole 2'] .blue")) == ["draw G4", "bend F♯4", "bend F4"]

@@ -59,3 +59,13 @@ ol { display: grid; margin: 0; padding: 0 5%; list-style: none; }
   border-radius: 50%;
   background: var(--blue);
 }
+
+.rung.wanted { outline: 2px solid #fff; outline-offset: 1px; }
+
+@media (prefers-reduced-motion: no-preference) {
+  .rung.wanted { animation: beckon 625ms ease-in-out infinite alternate; }
+}
+
+@keyframes beckon {
+  to { outline-color: #fff6; }
+}

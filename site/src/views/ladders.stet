@@ -5,6 +5,7 @@ import ../rules/harp { HoleNumber, hole_count }
 import ../rules/notes
 import ../rules/pose
 import ../state/player
+import ../state/practice
 import ../state/workbench
 
 pub view Ladders() {
@@ -34,6 +35,7 @@ view RungLabel(rung: Rung, height: Int) {
     class="rung"
     class.bend={rung.is_bend()}
     class.blue={blues.is_blue(rung.note, workbench.root)}
+    class.wanted={practice.hint?.uses_rung(rung) else false}
     class.sounding={rung.is_sounding(player.tones)}
     data-breath={rung.breath.name}
     style.height="{height - 3}px"

@@ -3,6 +3,7 @@ import ../rules/caption
 import ../rules/lungs
 import ../state/player
 import ../state/workbench
+import ./lesson { Prompt }
 
 pub view Readout() {
   <div class="readout">
@@ -15,10 +16,11 @@ pub view Readout() {
         match player.spent_breath {
           some(:draw) => "Your lungs are full. Blow, or rest."
           some(:blow) => "You're out of air. Draw, or rest."
-          none => "Press any note, or point and hold D or F."
+          none => "Press a note, or hold Draw or Blow."
         }
       }
     </p>
+    <Prompt/>
     <label>"Lungs" <meter min="0" max={lungs.capacity} value={player.air}></meter></label>
   </div>
 }

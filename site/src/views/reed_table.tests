@@ -1,10 +1,8 @@
-import test_tabs { BrowserTab, css, open_blank_tab, open_tab, wait }
-import ../helpers { Listener, ladder, lit_rungs, sounding }
+import test_tabs { BrowserTab, css, open_blank_tab, wait }
+import ../helpers { Listener, open_bench, ladder, lit_rungs, sounding }
 import ../sound/speakers { Speakers }
 
 with test_tabs, Speakers = Listener {}
-
-fn open_bench() -> BrowserTab { open_tab("/") }
 
 fn row(tab: BrowserTab, hole: Int) -> Text {
   tab.texts(css(".reeds tbody tr:nth-child({hole}) :is(b, .bends)")).join(", ")

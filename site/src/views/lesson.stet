@@ -1,0 +1,80 @@
+// The lesson in hand, and the list of them all.
+import icons { Icon }
+import ../rules/lessons { Lesson }
+import ../rules/target { Target }
+import ../state/player
+import ../state/practice
+import ../state/workbench
+
+pub view CurrentLesson() {
+  <article>
+    <h2>{practice.lesson.title}</h2>
+    <p>{lessons.advice(practice.lesson)}</p>
+    <ol class="riff" aria-label="Riff">
+      for i, step in practice.steps key i { <RiffStep index={i} target={step.target}/> }
+    </ol>
+    <div class="row">
+      if player.shown_step is none {
+        <button on.click={practice.demonstrate()}><Icon name={icons.play}/>"Show me"</button>
+      } else {
+        <button on.click={player.perform.stop()}><Icon name={icons.square}/>"Stop"</button>
+      }
+      if practice.steps.any(step => step.target.way(workbench.tuned) is none) {
+        <button class="primary" on.click={practice.open(:retune)}>"Retune a reed"</button>
+      }
+      if practice.steps_done > 0 {
+        <button class="ghost" on.click={practice.begin(practice.lesson)}>"From the top"</button>
+      }
+    </div>
+  </article>
+}
+
+view RiffStep(index: Int, target: Target) {
+  way = target.way(workbench.tuned)
+
+  <li
+    class.bend={(way?.pull else 0) > 0}
+    class.played={index < practice.steps_done or index == player.shown_step}
+    aria-current={if index == practice.steps_done { "step" } else { none }}
+    data-breath={way?.breath?.name}
+  >
+    <b>"{target.tab(workbench.tuned)} "</b>
+    <small>{target.name()}</small>
+  </li>
+}
+
+pub view LessonList() {
+  <ol class="line" aria-label="Lessons">
+    for lesson in Lesson.all {
+      <li class.learned={practice.is_learned(lesson)}>
+        <button
+          class="plain"
+          aria-current={if lesson == practice.lesson { "true" } else { none }}
+          on.click={practice.begin(lesson)}
+        >
+          {lesson.title}
+        </button>
+        if practice.is_learned(lesson) { <small>"learned"</small> }
+      </li>
+    }
+  </ol>
+}
+
+// This goes beside the harmonica, where the player's eyes are.
+pub view Prompt() {
+  <p class="prompt">
+    <span role="status">
+      if practice.wanted is some(target) {
+        "Next: "
+        <b data-breath={practice.hint?.breath?.name}>{target.instruction(workbench.tuned)}</b>
+      } else if practice.panel == :learn {
+        "You have it!"
+      }
+    </span>
+    if practice.panel == :learn
+        and practice.is_finished
+        and practice.next_to_learn() is some(next) {
+      <button class="primary small" on.click={practice.begin(next)}>"Next lesson"</button>
+    }
+  </p>
+}

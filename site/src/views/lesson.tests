@@ -1,0 +1,126 @@
+import test_tabs { BrowserTab, css, open_tab, wait }
+import ../helpers { Listener, lit_rungs, point, sounding, three_wide, two_wide }
+import ../sound/speakers { Speakers }
+
+with test_tabs, Speakers = Listener {}
+
+fn prompt(tab: BrowserTab) -> Text { tab.texts(css(".prompt [role=status]")).join("") }
+
+fn played(tab: BrowserTab) -> Text { tab.texts(css(".riff .played b")).join(" ") }
+
+fn puff(tab: BrowserTab, key: Str) {
+  tab.key_down(key)
+  wait(100ms)
+  tab.key_up(key)
+}
+
+fn press_the_ringed_note(tab: BrowserTab) {
+  tab.hover(css(".rung.wanted"))
+  tab.pointer_down()
+  wait(100ms)
+  tab.pointer_up()
+}
+
+test "pressing each ringed note learns the first lesson, which is remembered" {
+  set_time_limit(120s)
+  tab = open_tab("/")
+  expect prompt(tab) == "Next: blow 4" and tab.texts(css(".rung.wanted")) == ["blow C5"]
+  for _ in 0..7 { press_the_ringed_note(tab) }
+  expect played(tab) == "4 −4 5 −5 6 −6 −7" and tab.count(css(".learned")) == 0
+  press_the_ringed_note(tab)
+  expect prompt(tab) == "You have it!" and tab.texts(css(".learned button")) == ["Out and in"]
+  tab.click("Next lesson")
+  expect prompt(tab) == "Next: draw 1–3" and played(tab) == ""
+  tab.reload()
+  expect tab.texts(css("h2")) == ["Chug along"]
+}
+
+test "a wrong note costs nothing, and the right one has to last a moment" {
+  tab = open_tab("/")
+  puff(tab, "d")
+  tab.press("f")
+  wait(1s)
+  expect played(tab) == ""
+  puff(tab, "f")
+  expect played(tab) == "4"
+  tab.click("From the top")
+  expect played(tab) == ""
+}
+
+test "a chord that comes twice needs two breaths, on just those holes" {
+  tab = open_tab("/")
+  tab.click("Chug along")
+  expect tab.texts(css(".rung.wanted")) == ["draw D4", "draw G4", "draw B4"]
+  point(tab, 3.0, y: three_wide)
+  puff(tab, "d")
+  expect played(tab) == ""
+  point(tab, 2.0, y: three_wide)
+  tab.key_down("d")
+  wait(1s)
+  expect played(tab) == "−123"
+  tab.key_up("d")
+  for key in ["d", "f"] { puff(tab, key) }
+  expect played(tab) == "−123 −123 123"
+}
+
+test "the whistle is one long draw, with the hands closing and opening" {
+  tab = open_tab("/")
+  tab.click("The whistle")
+  point(tab, 3.5, y: two_wide)
+  tab.key_down("d")
+  wait(200ms)
+  expect played(tab) == ""
+  for _ in 0..3 {
+    puff(tab, "a")
+    wait(100ms)
+  }
+
+  expect prompt(tab) == "You have it!"
+}
+
+test "Show me plays the riff without learning it, and gives way to the player" {
+  tab = open_tab("/")
+  tab.click("The first bend")
+  tab.click("Show me")
+  wait(700ms)
+  expect lit_rungs(tab) == ["bend D♭5"] and played(tab) == "−4′"
+  wait(5s)
+  expect sounding(tab) == "" and played(tab) == "" and tab.count(css(".learned")) == 0
+
+  tab.click("Show me")
+  tab.press("f")
+  expect sounding(tab) == "" and tab.is_visible("Show me")
+}
+
+test "a demonstration ends at Stop, or on going to another lesson or panel" {
+  tab = open_tab("/")
+  tab.click("Show me")
+  wait(1s)
+  expect sounding(tab) == "draw 4"
+  tab.click(each("Stop", "Retune", "Chug along"))
+  expect sounding(tab) == ""
+}
+
+test "the missing note holds its lesson up until a reed is retuned" {
+  set_time_limit(120s)
+  tab = open_tab("/")
+  tab.click("The missing note")
+  for _ in 0..3 { press_the_ringed_note(tab) }
+  expect prompt(tab) == "Next: retune to reach B♭5" and tab.count(css(".rung.wanted")) == 0
+  tab.click("Retune a reed")
+  tab.click("Raise draw 6")
+  tab.click("Raise draw 6")
+  tab.click("Learn")
+  expect prompt(tab) == "Next: draw 6, bent 1 semitone" and not tab.is_visible("Retune a reed")
+  for _ in 0..4 { press_the_ringed_note(tab) }
+  expect tab.texts(css(".learned button")) == ["The missing note"]
+}
+
+test "away from the Learn panel, nothing is asked for or counted" {
+  tab = open_tab("/")
+  tab.click("Retune")
+  puff(tab, "f")
+  expect prompt(tab) == "" and tab.count(css(".rung.wanted")) == 0
+  tab.click("Learn")
+  expect played(tab) == ""
+}

@@ -1,0 +1,1 @@
+.panel { --gap: 14px; padding-top: 14px; }

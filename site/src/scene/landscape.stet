@@ -1,5 +1,6 @@
 // The country that slides past the window. Each layer repeats every 400 units, so it can loop.
 import random
+import ../state/practice
 
 data Star { x: Int, y: Int, radius: F64 }
 
@@ -13,6 +14,13 @@ fn scatter_stars() -> List<Star> {
 }
 
 pub view Landscape() {
+  <g class="landscape" data-hours={practice.hours_passed}>
+    <Sky/>
+    <Country/>
+  </g>
+}
+
+view Sky() {
   <defs>
     <linearGradient id="sky" x2="0" y2="1">
       <stop class="zenith" offset="0.1"/>
@@ -23,11 +31,21 @@ pub view Landscape() {
   <g class="stars">
     for i, star in stars key i { <circle cx={star.x} cy={star.y} r={star.radius}/> }
   </g>
-  <g class="moon">
+  <g
+    class="moon"
+    style.translate="{20 * practice.hours_passed}px {practice.hours_passed.pow(2) * 2}px"
+  >
     <circle cx="640" cy="92" r="30" opacity="0.08"/>
     <circle cx="640" cy="92" r="17"/>
     <path d="M632 86a3 3 0 1 0 .1 0M646 93a4 4 0 1 0 .1 0M636 99a2 2 0 1 0 .1 0" fill="#d3cfba"/>
   </g>
+  <g class="sun">
+    <circle cx="670" cy="138" r="46" opacity="0.25"/>
+    <circle cx="670" cy="138" r="26"/>
+  </g>
+}
+
+view Country() {
   <Layer class="mountains">
     <path d="M0 180L44 150L78 168L132 128L176 164L214 146L268 178L322 142L362 166L401 180V264H0Z"/>
   </Layer>

@@ -1,6 +1,7 @@
 // Which lesson the player is on, how far through it they are, and which ones they've learned.
 import storage
 import ../rules/lessons { Lesson }
+import ../rules/night
 import ./player
 import ./workbench
 
@@ -21,6 +22,8 @@ pub var steps_done = 0
 // This is true while the note that has just counted would count again for the next step.
 var needs_new_breath = false
 
+pub live hours_passed = night.hours_passed(@saved.value)
+pub live is_dawn = @hours_passed == night.hours_until_dawn
 pub live steps = @lesson.steps()
 pub live is_finished = @steps_done == @steps.size
 
@@ -43,6 +46,11 @@ pub fn begin(lesson: Lesson) {
   open(:learn)
   @lesson = lesson
   @steps_done = 0
+}
+
+pub fn start_another_night() {
+  @saved.set([])
+  begin(:scale)
 }
 
 pub fn demonstrate() { player.perform(@lesson.demonstration(workbench.tuned)) }

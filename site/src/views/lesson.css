@@ -22,6 +22,9 @@ ol { margin: 0; padding: 0; list-style: none; }
 .riff .played { background: var(--breath, var(--loss)); color: var(--night); }
 .riff [aria-current] { outline: 2px solid #fff; outline-offset: 1px; }
 
+.clock { color: var(--faint); }
+.clock strong { color: var(--ink); font: 700 1.1rem var(--font-heading); }
+
 /* The lessons are drawn as the stations on a line. */
 .line li { position: relative; display: flex; align-items: center; margin: 0 0 0 10px; border-left: 2px solid var(--line); }
 

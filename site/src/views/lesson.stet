@@ -1,6 +1,7 @@
 // The lesson in hand, and the list of them all.
 import icons { Icon }
 import ../rules/lessons { Lesson }
+import ../rules/night
 import ../rules/target { Target }
 import ../state/player
 import ../state/practice
@@ -44,6 +45,15 @@ view RiffStep(index: Int, target: Target) {
 }
 
 pub view LessonList() {
+  <p class="clock">
+    <strong>"{night.clock(practice.hours_passed)}. "</strong>
+    if practice.is_dawn {
+      "The sun is up, and you can play. Turn on the bass, and make up your own. "
+      <button class="link" on.click={practice.start_another_night()}>"Ride another night"</button>
+    } else {
+      "{(night.hours_until_dawn - practice.hours_passed).with_noun("lesson")} until sunrise."
+    }
+  </p>
   <ol class="line" aria-label="Lessons">
     for lesson in Lesson.all {
       <li class.learned={practice.is_learned(lesson)}>

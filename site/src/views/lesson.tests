@@ -1,4 +1,4 @@
-import test_tabs { BrowserTab, css, open_tab, wait }
+import test_tabs { BrowserTab, css, open_blank_tab, open_tab, wait }
 import ../helpers { Listener, lit_rungs, point, sounding, three_wide, two_wide }
 import ../sound/speakers { Speakers }
 
@@ -123,4 +123,18 @@ test "away from the Learn panel, nothing is asked for or counted" {
   expect prompt(tab) == "" and tab.count(css(".rung.wanted")) == 0
   tab.click("Learn")
   expect played(tab) == ""
+}
+
+test "the last lesson brings the sunrise, and another night starts afresh" {
+  set_time_limit(120s)
+  tab = open_blank_tab()
+  learned = `["scale","chug","going_home","whistle","blues_scale","missing_note","sunrise"]`
+  tab.store(:local, "learned", learned)
+  tab.visit("/")
+  expect tab.texts(css("h2, .clock")) == ["The first bend", "5 am. 1 lesson until sunrise."]
+  for _ in 0..7 { press_the_ringed_note(tab) }
+  expect tab.has_text(css(".clock"), "6 am. The sun is up") and not tab.is_visible("Next lesson")
+  expect tab.attribute(css(".landscape"), "data-hours") == "8"
+  tab.click("Ride another night")
+  expect tab.texts(css("h2, .clock")) == ["Out and in", "10 pm. 8 lessons until sunrise."]
 }

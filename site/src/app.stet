@@ -1,10 +1,9 @@
-// The page's frame, and the keys that work anywhere on it.
+// The page's frame.
 import widgets/toasts
 import widgets/tooltips
-import ./rules/controls { Control }
 import ./scene/compartment { Compartment }
 import ./sound/speakers { Speakers, WebAudio }
-import ./state/player
+import ./state/keyboard
 import ./state/speaker
 import ./views/instrument { Instrument }
 import ./views/masthead { Masthead }
@@ -13,24 +12,11 @@ import ./views/side { Side }
 
 with Speakers = WebAudio {}
 
-fn press_key(event: KeyEvent) {
-  if event.ctrl or event.meta or event.alt { return }
-  speaker.wake()
-  if Control.for_key(event.code) is some(control) {
-    event.prevent_default()
-    player.hold(control, :key)
-  }
-}
-
-fn release_key(event: KeyEvent) {
-  if Control.for_key(event.code) is some(control) { player.release(control, :key) }
-}
-
 view Page() {
   <main
     class="dark"
-    on.keydown={press_key(event)}
-    on.keyup={release_key(event)}
+    on.keydown={keyboard.press(event)}
+    on.keyup={keyboard.release(event)}
     on.pointerdown={speaker.wake()}
     // A finger doesn't count as permission for sound until it's lifted.
     on.pointerup={speaker.wake()}

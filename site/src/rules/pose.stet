@@ -52,3 +52,22 @@ pub fn Pose.breath_at(self, harp: Harp, y: Int) -> Breath? {
   rungs = chart.ladder(harp, mouth.hole_at(@place))
   rungs.get((y - chart_top) / rung_height(harp))?.breath
 }
+
+// The arrow keys take the mouth over the same surface, by one hole, band or rung at a time.
+pub type Arrow = left | right | up | down
+
+pub fn Pose.moved(self, harp: Harp, arrow: Arrow) -> Pose {
+  match arrow {
+    :left => @slid(-1)
+    :right => @slid(1)
+    :up if @pull > 0 => Pose { ..self, pull: (@pull - 1) / semitone * semitone }
+    :up => Pose { ..self, width: min(@width + 1, max_width) }
+    :down if @width > 1 => Pose { ..self, width: @width - 1 }
+    :down => Pose { ..self, pull: min((@pull / semitone + 1) * semitone, deepest_pull(harp)) }
+  }
+}
+
+fn Pose.slid(self, holes: Int) -> Pose {
+  first = (@mouth().first + holes).clamp(1, hole_count + 1 - @width)
+  Pose { ..self, place: (first - 1) * hole_span + @width * hole_span / 2 }
+}

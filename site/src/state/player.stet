@@ -6,7 +6,7 @@ import ../rules/lungs { Air }
 import ../rules/mouth { Mouth }
 import ../rules/notes { semitone }
 import ../rules/playing { Gesture, Playing }
-import ../rules/pose { Pose }
+import ../rules/pose { Arrow, Pose }
 import ./workbench
 
 // A pointer that's down on the surface breathes by itself, unless a key or a pad says otherwise.
@@ -52,6 +52,13 @@ pub fn hold(control: Control, holder: Holder) {
 }
 
 pub fn release(control: Control, holder: Holder) { @held.release(control, holder) }
+
+pub fn move(arrow: Arrow) { @stance = @stance.moved(workbench.tuned, arrow) }
+
+pub fn let_go() {
+  @held = Held()
+  @press = none
+}
 
 // There's only one mouth, so while one finger is down, the others don't move it.
 fn has_the_mouth(event: PointerEvent) -> Bool { @press is none or @press?.pointer == event.id }
@@ -114,8 +121,7 @@ pub fn try_out(reed: Reed) {
 // A key that's let go in another window is never reported, and its note would drone on.
 task let_go_on_leaving {
   loop {
-    await Window.wait_for(["blur"])
-    @held = Held()
-    @press = none
+    await Window.wait_for(["blur", "visibilitychange"])
+    let_go()
   }
 }

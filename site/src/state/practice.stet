@@ -11,6 +11,7 @@ const shortest_note = 60ms
 pub table Panel | title: Str {
   learn         | "Learn"
   retune        | "Retune"
+  help          | "How to play"
 }
 
 live saved = storage.slot("learned", List<Lesson>())

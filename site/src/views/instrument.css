@@ -1,6 +1,6 @@
 .surface, .pad { touch-action: none; user-select: none; -webkit-user-select: none; }
 
-.surface { container-type: inline-size; margin-inline: var(--overhang); cursor: pointer; }
+.surface { container-type: inline-size; margin-inline: var(--overhang); outline: none; cursor: pointer; }
 
 .pads { display: grid; grid-template-columns: repeat(4, 1fr); gap: 8px; margin-top: 12px; }
 

@@ -8,6 +8,7 @@ pub view Instrument() {
   <div
     class="surface"
     role="group"
+    tabindex="-1"
     aria-label="Harmonica"
     on.pointerdown={player.put_down(event)}
     on.pointermove={player.point(event)}

@@ -2,6 +2,7 @@
 import widgets/tabs
 import ../state/practice { Panel }
 import ./blues_notes { BluesNotes }
+import ./help { Help }
 import ./lesson { CurrentLesson, LessonList }
 import ./reed_table { ReedTable, TuningPicker }
 
@@ -12,6 +13,8 @@ pub view Side() {
       aria-label="Panels"
       items={Panel.all}
       selected={practice.panel}
+      // Here the arrows choose a panel, so they mustn't move the mouth too.
+      on.keydown={if event.key.starts_with("Arrow") { event.stop_propagation() }}
       on.select={practice.open(value)}
     >
       view label(panel) { {panel.title} }
@@ -27,6 +30,7 @@ pub view Side() {
           <TuningPicker/>
           <ReedTable/>
         }
+        :help => <Help/>
       }
     </tabs.Panel>
   </aside>

@@ -1,0 +1,34 @@
+// The keys, which work anywhere on the page.
+import widgets/shortcuts { Command }
+import ../rules/controls { Control }
+import ../rules/pose { Arrow }
+import ./player
+import ./speaker
+
+pub const commands = [
+  Command { id: Arrow.left, label: "Slide down a hole", keys: "left" },
+  Command { id: Arrow.right, label: "Slide up a hole", keys: "right" },
+  Command { id: Arrow.up, label: "Bend less, and then widen", keys: "up" },
+  Command { id: Arrow.down, label: "Narrow, and then bend more", keys: "down" },
+]
+
+var listener = shortcuts.Listener()
+
+pub fn press(event: KeyEvent) {
+  // A Mac doesn't report a key that's let go while Command is down.
+  if event.meta { player.let_go() }
+  if event.ctrl or event.meta or event.alt { return }
+
+  if Control.for_key(event.code) is some(control) {
+    // Otherwise a select that has the focus would jump to the option with this letter.
+    event.prevent_default()
+    speaker.wake()
+    player.hold(control, :key)
+  } else if @listener.press(event, commands) is some(arrow) {
+    player.move(arrow)
+  }
+}
+
+pub fn release(event: KeyEvent) {
+  if Control.for_key(event.code) is some(control) { player.release(control, :key) }
+}

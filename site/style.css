@@ -26,13 +26,16 @@
 
 :root, body { background: var(--night); color: var(--ink); }
 
+body { display: grid; min-height: 100dvh; }
+
 main {
+  width: 100%;
+  min-height: min(100dvh, 880px);
   display: grid;
   grid-template: "stage masthead" auto "stage side" 1fr / minmax(0, 1fr) 350px;
   gap: 6px 24px;
   max-width: 1480px;
-  min-height: 100dvh;
-  margin-inline: auto;
+  margin: auto;
   padding: 16px 20px;
   background: none;
   color: inherit;
@@ -40,11 +43,30 @@ main {
 
 .masthead { grid-area: masthead; }
 .stage { grid-area: stage; }
-.view { aspect-ratio: 3; overflow: hidden; border-radius: 14px; }
+
+/* In a short window the picture is cropped, so that the whole instrument stays in sight. */
+.view {
+  width: 100%;
+  max-height: max(160px, 100dvh - 500px);
+  aspect-ratio: 3;
+  overflow: hidden;
+  border-radius: 14px;
+}
+
 aside { grid-area: side; }
+
+/* The chart stays in sight while the player scrolls down the reeds. */
+@media (min-width: 981px) {
+  .stage { position: sticky; top: 16px; align-self: start; }
+}
 
 @media (max-width: 980px) {
   :root { --overhang: 6px; }
 
   main { grid-template: "masthead" auto "stage" auto "side" 1fr / minmax(0, 1fr); padding: 8px; }
+}
+
+/* The look's grays are changed to the night's blues. */
+:is(select, .toast), button:not(.plain, .primary, .ghost, .link, .switch, [role="tab"]) {
+  background-color: var(--line);
 }

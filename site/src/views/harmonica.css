@@ -79,7 +79,7 @@
   transition: left 70ms, width 70ms;
 }
 
-.lips svg { width: 100%; height: 100%; overflow: visible; filter: drop-shadow(0 2px 3px #0008); }
+.lips svg { display: block; width: 100%; height: 100%; overflow: visible; filter: drop-shadow(0 2px 3px #0008); }
 .upper { fill: #b9525a; }
 .lower { fill: #d06b6c; }
 
@@ -99,3 +99,11 @@
 .cupped .hand { top: -40px; }
 .cupped .hand.left { left: calc(51% - min(220px, 34%)); }
 .cupped .hand.right { right: calc(51% - min(220px, 34%)); }
+
+/* Where the holes are narrow they're shorter too, so that the lips keep their shape. */
+@container (max-width: 560px) {
+  .hole { width: 62%; height: 20px; font-size: 0.75rem; }
+  .lips { top: 11px; bottom: 11px; }
+  .lips svg { margin-inline: -5px; width: calc(100% + 10px); max-width: none; }
+  .band { padding-inline: 12px; }
+}

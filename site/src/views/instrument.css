@@ -2,7 +2,7 @@
 
 .surface { container-type: inline-size; margin-inline: var(--overhang); outline: none; cursor: pointer; }
 
-.pads { display: grid; grid-template-columns: repeat(4, 1fr); gap: 8px; margin-top: 12px; }
+.pads { display: grid; grid-template-columns: repeat(4, 1fr); gap: 8px; margin-top: 20px; }
 
 .pad {
   display: flex;

@@ -13,6 +13,7 @@ pub view Ladders() {
 
   <div class="chart" style.padding-top="{pose.chart_gap}px">
     for number in 1..=hole_count { <Ladder number={number} rung_height={@rung_height}/> }
+    <p class="legend">"Blues notes in {notes.letter(workbench.root)}"</p>
   </div>
 }
 

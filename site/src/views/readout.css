@@ -11,6 +11,7 @@ meter::-webkit-meter-optimum-value { background: var(--faint); transition: width
 meter::-moz-meter-bar { background: var(--faint); }
 
 @media (max-width: 640px) {
-  .now { font-size: 0.8rem; }
+  .readout { gap: 10px; height: 48px; margin-bottom: 24px; font-size: 0.8rem; }
+  label { flex-direction: column; gap: 0; font-size: 0.7rem; }
   .now strong { font-size: 1rem; }
 }

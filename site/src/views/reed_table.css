@@ -1,7 +1,4 @@
-label { grid-template-columns: auto 1fr; align-items: center; gap: 4px 12px; }
-label small { grid-column: 1 / -1; }
-
-.reeds { border: 0; background: none; }
+.reeds { margin: 0; padding: 0; border: 0; background: none; }
 .reeds :global(:is(th, td)) { height: auto; padding: 2px 4px; border-color: var(--line); background: none; }
 .reeds :global(:is(th, td):not(:last-child)) { width: 1%; text-align: center; }
 

@@ -64,12 +64,12 @@ ol { display: grid; margin: 0; padding: 0 5%; list-style: none; }
   background: var(--blue);
 }
 
-.rung.wanted { outline: 2px solid #fff; outline-offset: 1px; }
+.rung.wanted::before { content: ""; position: absolute; inset: -1px; border-radius: inherit; outline: 2px solid #fff; outline-offset: 1px; }
 
 @media (prefers-reduced-motion: no-preference) {
-  .rung.wanted { animation: beckon 625ms ease-in-out infinite alternate; }
+  .rung.wanted::before { animation: beckon 625ms ease-in-out infinite alternate; }
 }
 
 @keyframes beckon {
-  to { outline-color: #fff6; }
+  to { opacity: 0.45; }
 }

@@ -36,7 +36,8 @@ pub fn ladder(harp: Harp, number: HoleNumber) -> List<Rung> {
     rung.hole == number and reeds.pitch(rung.breath, rung.bend * semitone) == rung.note * semitone
   }
 
-  claim result.size >= 2
+  // No note is listed twice, unless the reeds are in unison.
+  claim result.size == max((reeds.blow - reeds.draw).abs() + 1, 2)
   claim result[0].note == max(reeds.blow, reeds.draw)
   claim result[result.size - 1].note == min(reeds.blow, reeds.draw)
 

@@ -99,3 +99,16 @@ test "a second finger takes the mouth over, and an interrupted touch falls silen
   tab.cancel_touch()
   expect sounding(tab) == ""
 }
+
+test "one thumb can hold pads while another finger slides and bends" {
+  tab = open_tab("/")
+  tab.finger_down("Blow", 20.0, 20.0)
+  tab.finger_down(surface(), along(tab, 2.0), rung(0.0), finger: 2)
+  expect lit_rungs(tab) == ["blow E4"]
+  tab.finger_move(surface(), along(tab, 8.0), rung(1.0), finger: 2)
+  expect lit_rungs(tab) == ["bend E♭6"]
+  tab.finger_up(finger: 2)
+  expect lit_rungs(tab) == ["blow E6"]
+  tab.cancel_touch()
+  expect sounding(tab) == ""
+}

@@ -67,3 +67,11 @@ test "cupped hands muffle the overtones and keep the note" {
   expect strength(cupped, 5.0 * 587.33) < 0.1 * strength(open, 5.0 * 587.33)
   expect strength(cupped, 587.33) > 0.5 * strength(open, 587.33)
 }
+
+test "a bend that's made in the middle of a note slides down to its pitch" {
+  var reeds = Reeds(rate)
+  _ = record(edit reeds, on(3, :draw), 40)
+  expect 445 < strongest(record(edit reeds, on(3, :draw, pull: 200), 20), 380, 520) < 490
+  _ = record(edit reeds, on(3, :draw, pull: 200), 80)
+  expect strongest(record(edit reeds, on(3, :draw, pull: 200), 40), 380, 520) == 440
+}

@@ -37,7 +37,7 @@ test "another key has other blues notes, and is remembered" {
   tab.reload()
   tab.click("Retune")
   expect tab.texts(css(".tile.missing b")) == ["E♭4", "E♭5", "F♯5", "B♭5"]
-  expect summary(tab) == ["15 of 19 notes in reach"]
+  expect summary(tab) == ["15 of 19 notes in reach"] and tab.is_visible("Blues notes in C")
   expect tab.texts(css("ol[aria-label='Hole 2'] .blue")) == ["draw G4", "bend F♯4", "bend F4"]
 }
 

@@ -1,6 +1,8 @@
 import test_tabs { BrowserTab, css, open_tab }
 import ../sound/speakers { Speakers }
-import ../helpers { Listener, along, ladder, lit_rungs, point, rung, sounding, surface, three_wide }
+import ../helpers {
+  Listener, along, ladder, lit_rungs, open_bench, point, rung, sounding, surface, three_wide,
+}
 
 with test_tabs, Speakers = Listener {}
 
@@ -111,4 +113,20 @@ test "one thumb can hold pads while another finger slides and bends" {
   expect lit_rungs(tab) == ["blow E6"]
   tab.cancel_touch()
   expect sounding(tab) == ""
+}
+
+test "a taller chart's rungs are still drawn where they're played" {
+  tab = open_bench()
+  for _ in 0..4 { tab.click("Lower blow 3") }
+  tab.hover(css("ol[aria-label='Hole 3'] li", text: "bend E4"))
+  tab.pointer_down()
+  expect lit_rungs(tab) == ["bend E4"]
+}
+
+test "a right click takes no breath" {
+  tab = open_tab("/")
+  tab.right_click(css(".rung", text: "blow C5"))
+  point(tab, 4.0)
+  tab.pointer_down()
+  expect sounding(tab) == "draw 4"
 }

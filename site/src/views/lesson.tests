@@ -84,6 +84,7 @@ test "Show me plays the riff without learning it, and gives way to the player" {
   tab.click("Show me")
   wait(700ms)
   expect lit_rungs(tab) == ["bend D♭5"] and played(tab) == "−4′"
+  expect Speakers.cue?.playing.pull == 100
   wait(5s)
   expect sounding(tab) == "" and played(tab) == "" and tab.count(css(".learned")) == 0
 

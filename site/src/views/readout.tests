@@ -13,6 +13,8 @@ test "the readout names a chord, a bend, and the cracks between notes" {
   expect words(tab) == "D4 G4 B4 draw 1–3"
   tab.key_down("s")
   expect words(tab) == "D♭4 F♯4 B♭4 draw 1–3, bent 1 semitone"
+  point(tab, 7.0, y: three_wide)
+  expect words(tab) == "A♭5 B5 D6 draw 6–8, bent 1 semitone"
   tab.key_up("s")
   point(tab, 3.0, y: rung(2.0))
   expect words(tab) == "A4 draw 3, bent 2 semitones"

@@ -101,8 +101,8 @@
 .cupped .hand.right { right: calc(51% - min(220px, 34%)); }
 
 /* Where the holes are narrow they're shorter too, so that the lips keep their shape. */
-@container (max-width: 560px) {
-  .hole { width: 62%; height: 20px; font-size: 0.75rem; }
+@container (max-width: 720px) {
+  .hole { width: min(62%, 32px); height: 20px; font-size: 0.75rem; }
   .lips { top: 11px; bottom: 11px; }
   .lips svg { margin-inline: -5px; width: calc(100% + 10px); max-width: none; }
   .band { padding-inline: 12px; }

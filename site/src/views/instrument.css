@@ -36,7 +36,11 @@
 .pad[aria-pressed="true"] { background: var(--breath, var(--ink)); color: var(--night); }
 .pad[aria-pressed="true"] small { color: inherit; }
 
+@media (max-width: 1100px) {
+  .pad small { display: none; }
+}
+
 @media (max-width: 640px) {
   .pad { height: 64px; }
-  .pad kbd, .pad small { display: none; }
+  .pad kbd { display: none; }
 }

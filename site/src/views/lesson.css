@@ -41,7 +41,7 @@ ol { margin: 0; padding: 0; list-style: none; }
 
 .line .learned { border-color: var(--blow); }
 .line .learned::before { border-color: var(--blow); background: var(--blow); }
-.line button { flex: 1; padding: 6px 18px; color: var(--faint); text-align: start; }
+.line button { flex: 1; margin-inline: 10px; padding: 6px 8px; border-radius: 6px; outline-offset: -2px; color: var(--faint); text-align: start; }
 .line button:hover, .line [aria-current] { color: var(--ink); }
 .line [aria-current] { font-weight: 700; }
 .line small { color: var(--blow); }

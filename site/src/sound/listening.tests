@@ -24,3 +24,22 @@ pub fn strongest(samples: [F64], from: Int, to: Int) -> Int {
   List.filled_by(to - from + 1, i => from + i).max_by(hertz => strength(samples, F64(hertz)))
     else panic("the range is empty")
 }
+
+// Whether a recording has a plain note at a frequency, to within five cents.
+pub fn has_note(samples: [F64], hertz: F64) -> Bool {
+  ten_cents = 1.0058
+  found = strength(samples, hertz)
+  found > 0.03
+    and found > strength(samples, hertz * ten_cents)
+    and found > strength(samples, hertz / ten_cents)
+}
+
+// The quarter tones, over the harmonica's whole range, at which a recording has sound that's not
+// one of these notes or their overtones.
+pub fn strays(samples: [F64], notes: [F64]) -> List<F64> {
+  // The window smears each frequency this far, in hertz, counting its first side lobe.
+  blur = 3.0 * rate / F64(samples.size)
+  List.filled_by(96, i => 196.0 * (F64(i) / 24.0).exp2())
+    .filter(hertz => notes.all(note => (hertz - note * (hertz / note).round()).abs() > blur))
+    .filter(hertz => strength(samples, hertz) > 0.005)
+}

@@ -1,5 +1,8 @@
+import ../plain
+import ../rules/harp { HoleNumber }
+import ../rules/hole { Breath }
 import ../rules/mouth { Mouth }
-import ./listening { loudness, rate, strongest }
+import ./listening { has_note, loudness, rate, strays, strongest }
 
 const fourth = Mouth { first: 4, last: 4 }
 const resting = Cue { harp: Harp {}, playing: Playing { lips: fourth } }
@@ -20,6 +23,20 @@ fn record(edit mixer: Mixer, blocks: Int) -> (List<F64>, List<F64>) {
   (left, right)
 }
 
+// What the left ear hears of a cue, once the last one's echo has gone and this one's has built up.
+fn settled(edit mixer: Mixer, cue: Cue) -> List<F64> {
+  mixer.cue = cue
+  _ = record(edit mixer, 260)
+  record(edit mixer, 60).0
+}
+
+fn cue_for(tuned: Harp, number: HoleNumber, breath: Breath, pull: Int = 0) -> Cue {
+  Cue {
+    harp: tuned,
+    playing: Playing { lips: Mouth { first: number, last: number }, breath, pull },
+  }
+}
+
 test "a note reaches both ears, and its echo dies away" {
   var mixer = Mixer(rate, drawing)
   _ = record(edit mixer, 200)  // While the echo builds up, it shifts the phase.
@@ -30,6 +47,45 @@ test "a note reaches both ears, and its echo dies away" {
   expect loudness(record(edit mixer, 15).0) > 0.005
   _ = record(edit mixer, 400)
   expect loudness(record(edit mixer, 15).0) < 0.0001
+}
+
+test "a reed that's retuned in the middle of a note is heard at its new pitch" {
+  var mixer = Mixer(rate, drawing)
+  expect has_note(settled(edit mixer, drawing), 587.33)
+  raised = Harp { draw: [0, 0, 0, 1, 0, 0, 0, 0, 0, 0] }
+  expect has_note(settled(edit mixer, Cue { ..drawing, harp: raised }), 622.25)
+}
+
+test "raising the lower reed stops a bend that's being held from going as deep" {
+  var mixer = Mixer(rate, resting)
+  expect has_note(settled(edit mixer, cue_for(Harp {}, 3, :draw, pull: 300)), 415.30)
+  paddy = Harp { blow: [0, 0, 2, 0, 0, 0, 0, 0, 0, 0] }
+  expect has_note(settled(edit mixer, cue_for(paddy, 3, :draw, pull: 300)), 452.89)
+}
+
+type Cents = Int where 0 <= it <= 1300
+
+test "whatever was played before, a hole is heard at the pitch that its tuning and bend give" (
+  before: Cue,
+  tuned: Harp,
+  number: HoleNumber,
+  breath: Breath,
+  pull: Cents,
+) {
+  set_time_limit(120s)
+  var mixer = Mixer(rate, Cue { harp: before.harp, playing: before.playing })
+  _ = record(edit mixer, 15)
+  heard = settled(edit mixer, cue_for(tuned, number, breath, pull))
+  hertz = plain.hertz(plain.pitch(tuned, number, breath, pull))
+  expect has_note(heard, hertz) and strays(heard, [hertz]) == []
+}
+
+test "the pitch is the same at any sample rate" {
+  device = each(8000.0, 44100.0, 96000.0)
+  var mixer = Mixer(device, resting)
+
+  // A recording that's measured at another rate seems higher or lower in proportion.
+  expect has_note(settled(edit mixer, cue_for(Harp {}, 6, :draw)), 880.0 * rate / device)
 }
 
 test "the rails knock on the beat, and stay well under the harmonica" {

@@ -1,5 +1,6 @@
+import ../plain
 import ../rules/mouth { Mouth }
-import ./listening { loudness, rate, strength, strongest }
+import ./listening { has_note, loudness, rate, strays, strength, strongest }
 
 // Each block lasts 2.7 ms.
 fn record(edit reeds: Reeds, playing: Playing, blocks: Int, tuned: Harp = Harp {}) -> List<F64> {
@@ -42,6 +43,56 @@ test "a chord has the notes of its own holes, and not of their neighbors or the 
   for hertz in [392.0, 587.33, 698.46, 880.0] { expect strength(chord, hertz) < 0.002 }
 }
 
+test "every hole sounds both its reeds, and bends through each semitone to the same floor" {
+  set_time_limit(120s)
+  (number, breath) = (each(1..=10), each(Breath.blow, Breath.draw))
+  for pull in 0..=400 by 100 {
+    hertz = plain.hertz(plain.pitch(Harp {}, number, breath, pull))
+    expect has_note(held(on(number, breath, pull)), hertz)
+  }
+}
+
+test "at the top it's the blow that bends, and it stays above the draw reed's 1760 Hz" {
+  expect has_note(held(on(10, :blow, pull: 200)), 1864.66)
+  expect has_note(held(on(10, :blow, pull: 1200)), 1811.57)
+  expect has_note(held(on(10, :draw, pull: 200)), 1760.0)
+}
+
+test "a reed that's tuned past its partner is the one that's heard to bend" {
+  crossed = Harp { blow: [0, 0, 0, 0, 4, 0, 0, 0, 0, 0] }
+  expect has_note(held(on(5, :blow, pull: 100), tuned: crossed), 783.99)
+  expect has_note(held(on(5, :blow, pull: 900), tuned: crossed), 718.92)
+  expect has_note(held(on(5, :draw, pull: 100), tuned: crossed), 698.46)
+}
+
+test "each hole of a bent chord is heard to go only as far as its own reeds allow" {
+  chord = held(Playing { lips: Mouth { first: 7, last: 10 }, breath: :blow, pull: 200 })
+  expected = [1016.71, 1209.08, 1437.85, 1864.66]
+  expect expected.all(hertz => has_note(chord, hertz)) and strays(chord, expected) == []
+}
+
+type QuarterTones = Int where 0 <= it <= 8
+
+test "in any tuning, a bent chord has each of its holes' pitches and nothing else" (
+  tuned: Harp,
+  lips: Mouth,
+  breath: Breath,
+  bend: QuarterTones,
+) {
+  set_time_limit(120s)
+  playing = Playing { lips, breath, pull: 50 * bend }
+  var reeds = Reeds(rate)
+  _ = record(edit reeds, playing, 15, tuned)
+
+  // It takes this long to tell two low notes apart when they're a quarter tone from each other.
+  chord = record(edit reeds, playing, 120, tuned)
+  expected = List.filled_by(lips.last - lips.first + 1, i => {
+    plain.hertz(plain.pitch(tuned, lips.first + i, breath, 50 * bend))
+  })
+
+  expect expected.all(hertz => has_note(chord, hertz)) and strays(chord, expected) == []
+}
+
 test "there's silence before a breath, and again soon after it" {
   var reeds = Reeds(rate)
   expect loudness(record(edit reeds, on(4, none), 10)) == 0.0
@@ -74,4 +125,18 @@ test "a bend that's made in the middle of a note slides down to its pitch" {
   expect 445 < strongest(record(edit reeds, on(3, :draw, pull: 200), 20), 380, 520) < 490
   _ = record(edit reeds, on(3, :draw, pull: 200), 80)
   expect strongest(record(edit reeds, on(3, :draw, pull: 200), 40), 380, 520) == 440
+}
+
+test "on any hole and either breath, a bend can be made and let go in the middle of a note" (
+  tuned: Harp,
+  number: harp.HoleNumber,
+  breath: Breath,
+) {
+  set_time_limit(120s)
+  var reeds = Reeds(rate)
+  for pull in [0, 1300, 100, 0] {
+    _ = record(edit reeds, on(number, breath, pull), 100, tuned)
+    hertz = plain.hertz(plain.pitch(tuned, number, breath, pull))
+    expect has_note(record(edit reeds, on(number, breath, pull), 40, tuned), hertz)
+  }
 }

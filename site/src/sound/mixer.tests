@@ -99,6 +99,19 @@ test "the rails knock on the beat, and stay well under the harmonica" {
   expect 0.005 < loudness(rails) < loudness(record(edit mixer, 100).0) / 6.0
 }
 
+test "a cupped note stands well clear of the rails on every hole" {
+  set_time_limit(120s)
+  var mixer = Mixer(rate, Cue { ..resting, has_rails: true })
+  rails = loudness(record(edit mixer, 300).0)
+  for number in 1..=10 {
+    for breath in [Breath.blow, :draw] {
+      var cue = cue_for(Harp {}, number, breath)
+      cue.playing.is_cupped = true
+      expect loudness(settled(edit mixer, cue)) > 5.0 * rails
+    }
+  }
+}
+
 test "the bass starts on the root of its key" {
   var mixer = Mixer(rate, Cue { ..resting, bass_key: 9 })
   expect strongest(record(edit mixer, 140).0, 80, 160) == 110

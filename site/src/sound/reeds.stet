@@ -11,12 +11,20 @@ import ./voice { Voice }
 const bend_lag = 0.035
 const cup_lag = 0.06
 
+// Where the hands resonate when they're open, and when they're as tight as they go, in hertz.
+const open_hands = 7000.0
+const tightest_hands = 711.0
+
+// The hands loosen for a high note faster than its reed speaks, but not so fast as to click.
+const loosen_lag = 0.012
+
 pub type Reeds {
   rate: F64,
   voices: List<Voice>,
   flow: Breath = :draw,
   pull: F64 = 0.0,
   cup: F64 = 0.0,
+  closed_hands: F64 = tightest_hands,
   gain: F64 = 0.0,
   noise: Noise,
   hiss: Filter,
@@ -46,7 +54,7 @@ pub fn Reeds.fill(edit self, edit block: [F64], harp: Harp, playing: Playing) {
     voice.add_to(edit block, tone is not none, @rate)
   }
 
-  @cup = ease(@cup, if playing.is_cupped { 1.0 } else { 0.0 }, elapsed, cup_lag)
+  @move_hands(tones, playing.is_cupped, elapsed)
   @shape(edit block, playing.lips.width())
 }
 
@@ -63,9 +71,18 @@ fn Reeds.follow(edit self, harp: Harp, playing: Playing, elapsed: F64) -> List<T
   mouth.tones(harp, playing.lips, @flow, @pull.round().to_int_clamped(0, 127 * semitone))
 }
 
+// The hands close to just under the highest note. Any tighter, and they'd smother the note itself
+// along with its overtones.
+fn Reeds.move_hands(edit self, tones: [Tone], is_cupped: Bool, elapsed: F64) {
+  @cup = ease(@cup, if is_cupped { 1.0 } else { 0.0 }, elapsed, cup_lag)
+  highest = tones.max_by(tone => tone.pitch) else return
+  wanted = max(0.8 * notes.hertz(highest.pitch), tightest_hands)
+  @closed_hands = ease(@closed_hands, wanted, elapsed, loosen_lag)
+}
+
 // Closing the hands sweeps a resonance down through the harmonics, which is the "wah".
 fn Reeds.shape(edit self, edit block: [F64], width: Int) {
-  @hands.tune(7000.0 * (-3.3 * @cup).exp2(), 0.7 + 1.5 * @cup, @rate)
+  @hands.tune(open_hands * (@closed_hands / open_hands).pow(@cup), 0.7 + 1.5 * @cup, @rate)
 
   // One breath is shared among the holes, so a chord is only a little louder than a note.
   gain = (0.26 - 0.11 * @cup) / F64(width).pow(0.4)

@@ -119,6 +119,48 @@ test "cupped hands muffle the overtones and keep the note" {
   expect strength(cupped, 587.33) > 0.5 * strength(open, 587.33)
 }
 
+const flattest = Harp { blow: [-4; 10], draw: [-4; 10] }
+const sharpest = Harp { blow: [4; 10], draw: [4; 10] }
+
+test "on every hole, cupping keeps at least half of the level, and muffles the high overtones" {
+  set_time_limit(120s)
+  (tuned, number) = (each(Harp {}, flattest, sharpest), each(1..=10))
+  for breath in [Breath.blow, :draw] {
+    open = held(on(number, breath), tuned)
+    cupped = held(Playing { ..on(number, breath), is_cupped: true }, tuned)
+    expect 0.5 * loudness(open) < loudness(cupped) < loudness(open)
+
+    hertz = plain.hertz(plain.pitch(tuned, number, breath, 0))
+    expect has_note(cupped, hertz)
+    for overtone in [2.0, 3.0, 5.0, 7.0].map(n => n * hertz).filter(it => 1500.0 < it < 7000.0) {
+      expect strength(cupped, overtone) < 0.25 * strength(open, overtone)
+    }
+  }
+}
+
+test "a cupped chord keeps each of its notes, bent or not" {
+  set_time_limit(120s)
+  (first, breath, pull) = (each(1..=7), each(Breath.blow, Breath.draw), each(0, 100))
+  playing = Playing { lips: Mouth { first, last: first + 3 }, breath, pull }
+  (open, cupped) = (held(playing), held(Playing { ..playing, is_cupped: true }))
+  for number in first..=first + 3 {
+    hertz = plain.hertz(plain.pitch(Harp {}, number, breath, pull))
+    expect strength(cupped, hertz) > 0.5 * strength(open, hertz)
+  }
+}
+
+test "cupped hands follow the mouth to the top of the harmonica, and back down" {
+  var reeds = Reeds(rate)
+  for number in [2, 10, 2] {
+    cupped = Playing { ..on(number, :blow), is_cupped: true }
+    _ = record(edit reeds, cupped, if number == 10 { 20 } else { 100 })
+    (heard, alone) = (record(edit reeds, cupped, 40), held(cupped))
+    expect (loudness(heard) / loudness(alone)).is_near(1.0, 0.05)
+    overtone = 3.0 * plain.hertz(plain.pitch(Harp {}, number, :blow, 0))
+    expect (strength(heard, overtone) / strength(alone, overtone)).is_near(1.0, 0.1)
+  }
+}
+
 test "a bend that's made in the middle of a note slides down to its pitch" {
   var reeds = Reeds(rate)
   _ = record(edit reeds, on(3, :draw), 40)

@@ -39,7 +39,8 @@ pub fn has_note(samples: [F64], hertz: F64) -> Bool {
 pub fn strays(samples: [F64], notes: [F64]) -> List<F64> {
   // The window smears each frequency this far, in hertz, counting its first side lobe.
   blur = 3.0 * rate / F64(samples.size)
-  List.filled_by(96, i => 196.0 * (F64(i) / 24.0).exp2())
+  List
+    .filled_by(96, i => 196.0 * (F64(i) / 24.0).exp2())
     .filter(hertz => notes.all(note => (hertz - note * (hertz / note).round()).abs() > blur))
     .filter(hertz => strength(samples, hertz) > 0.005)
 }

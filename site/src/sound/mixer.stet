@@ -44,6 +44,14 @@ pub fn Mixer.new(rate: F64, cue: Cue) -> Mixer {
 
 // The samples alternate between left and right.
 pub fn Mixer.fill(edit self, edit output: [F32]) {
+  // The reeds play the cue's harmonica as the cue says, and a note that starts from silence has its
+  // breath and its whole bend at once.
+  claim @cue == old @cue and @reeds.follows(@cue.harp, @cue.playing)
+  claim if old @reeds.is_silent() { @reeds.has_caught_up(@cue.playing) }
+
+  // The harm would be to hear a bend pass the lower reed that's on the chart.
+  claim @reeds.stays_above_lower_reeds(@cue.harp)
+
   if @block.size != output.size / 2 { @block = List.filled(output.size / 2, 0.0) }
   @block.fill(0.0)
   @reeds.fill(edit @block, @cue.harp, @cue.playing)

@@ -1,6 +1,6 @@
 // The whole harmonica's sound: ten voices, the breath through them, and the hands round them.
-import ../rules/harp { Harp, hole_count }
-import ../rules/hole { Breath }
+import ../rules/harp { Harp, HoleNumber, hole_count }
+import ../rules/hole { Breath, Pull }
 import ../rules/mouth { Tone }
 import ../rules/notes { semitone }
 import ../rules/playing { Playing }
@@ -30,6 +30,10 @@ pub type Reeds {
   hiss: Filter,
   hands: Filter,
 }
+  claim @voices.size == 10
+
+  // A blow never overlaps a draw, even counting the reeds that are dying away.
+  claim every voice in @voices { voice.is_silent() or voice.breath == @flow }
 
 pub fn Reeds.new(rate: F64) -> Reeds {
   Reeds {
@@ -41,17 +45,67 @@ pub fn Reeds.new(rate: F64) -> Reeds {
   }
 }
 
+pub fn Reeds.is_silent(self) -> Bool { @voices.all(voice => voice.is_silent()) }
+
+// How far the pull has glided.
+fn Reeds.pull_so_far(self) -> Pull { @pull.round().to_int_clamped(0, 127 * semitone) }
+
+// Whether the air goes to just the holes under the mouth, in the player's direction, and each of
+// them has the pitch that this harmonica gives it. None gets air while the breath is turning round.
+pub spec fn Reeds.follows(self, harp: Harp, playing: Playing) -> Bool {
+  every number in 1..=10 { @voice_follows(number, harp, playing) }
+}
+
+spec fn Reeds.voice_follows(self, number: HoleNumber, harp: Harp, playing: Playing) -> Bool {
+  voice = @voices[number - 1]
+  if playing.breath == @flow and playing.lips.first <= number <= playing.lips.last {
+    voice.has_air
+      and voice.breath == @flow
+      and voice.pitch == harp.hole(number).pitch(@flow, @pull_so_far())
+  } else {
+    not voice.has_air
+  }
+}
+
+// Whether the breath has turned round and the bend has arrived.
+pub spec fn Reeds.has_caught_up(self, playing: Playing) -> Bool {
+  (playing.breath is none or playing.breath == @flow) and @pull_so_far() == playing.pull
+}
+
+// Whether no reed that has air is below its hole's lower reed.
+pub spec fn Reeds.stays_above_lower_reeds(self, harp: Harp) -> Bool {
+  every number in 1..=10 {
+    voice = @voices[number - 1]
+    not voice.has_air or voice.pitch >= 100 * min(harp.hole(number).blow, harp.hole(number).draw)
+  }
+}
+
 // Writes the next block of sound over a silent one.
 pub fn Reeds.fill(edit self, edit block: [F64], harp: Harp, playing: Playing) {
+  claim @follows(harp, playing)
+  claim if old @is_silent() { @has_caught_up(playing) }
+
+  // A reed with no air never starts to sound.
+  claim every i, voice in @voices {
+    voice.has_air or voice.is_silent() or not (old @voices)[i].is_silent()
+  }
+
   elapsed = F64(block.size) / @rate
   tones = @follow(harp, playing, elapsed)
   for i, edit voice in @voices {
-    tone = tones.first_where(it => it.hole == i + 1)
-    if tone is some(Tone { hole, breath, pitch }) {
-      voice.tune(pitch, harp.hole(hole).reed(breath) * semitone - pitch, @rate)
+    invariant every done in 0..i { @voice_follows(done + 1, harp, playing) }
+
+    prove if playing.breath == @flow and playing.lips.covers(i + 1) {
+      tones[i + 1 - playing.lips.first].hole == i + 1
     }
 
-    voice.add_to(edit block, tone is not none, @rate)
+    if tones.first_where(it => it.hole == i + 1) is some(tone) {
+      voice.give_air(tone, harp.hole(tone.hole).reed(tone.breath) * semitone - tone.pitch, @rate)
+    } else {
+      voice.stop_air()
+    }
+
+    voice.add_to(edit block, @rate)
   }
 
   @move_hands(tones, playing.is_cupped, elapsed)
@@ -61,14 +115,23 @@ pub fn Reeds.fill(edit self, edit block: [F64], harp: Harp, playing: Playing) {
 // It's the pull that glides and never a pitch, so every pitch on the way comes from the rules. And
 // the air turns round only once every reed has stopped, so a blow never overlaps a draw.
 fn Reeds.follow(edit self, harp: Harp, playing: Playing, elapsed: F64) -> List<Tone> {
-  if @voices.all(voice => voice.is_silent()) {
-    @flow = playing.breath else @flow
-    @pull = F64(playing.pull)
+  claim identical(@voices, old @voices)
+  claim if old @is_silent() { @has_caught_up(playing) }
+  claim if playing.breath == @flow {
+    result == mouth.tones(harp, playing.lips, @flow, @pull_so_far())
+  } else {
+    result.is_empty()
   }
 
-  @pull = ease(@pull, F64(playing.pull), elapsed, bend_lag)
+  if @is_silent() {
+    @flow = playing.breath else @flow
+    @pull = F64(playing.pull)
+  } else {
+    @pull = ease(@pull, F64(playing.pull), elapsed, bend_lag)
+  }
+
   if playing.breath != @flow { return [] }
-  mouth.tones(harp, playing.lips, @flow, @pull.round().to_int_clamped(0, 127 * semitone))
+  mouth.tones(harp, playing.lips, @flow, @pull_so_far())
 }
 
 // The hands close to just under the highest note. Any tighter, and they'd smother the note itself
@@ -82,6 +145,8 @@ fn Reeds.move_hands(edit self, tones: [Tone], is_cupped: Bool, elapsed: F64) {
 
 // Closing the hands sweeps a resonance down through the harmonics, which is the "wah".
 fn Reeds.shape(edit self, edit block: [F64], width: Int) {
+  claim identical((@voices, @flow, @pull), old (@voices, @flow, @pull))
+
   @hands.tune(open_hands * (@closed_hands / open_hands).pow(@cup), 0.7 + 1.5 * @cup, @rate)
 
   // One breath is shared among the holes, so a chord is only a little louder than a note.

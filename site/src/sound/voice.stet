@@ -1,5 +1,7 @@
 // The sound of one hole, built up from its harmonics.
 import math { tau }
+import ../rules/hole { Breath }
+import ../rules/mouth { Tone }
 import ../rules/notes
 
 const harmonics = 16
@@ -10,6 +12,12 @@ const release = 0.018
 
 // The phase is kept as a point that turns round a circle, so that a sample needs no trigonometry.
 pub type Voice {
+  pub readonly has_air: Bool = false,
+
+  // A voice keeps these while it dies away.
+  pub readonly breath: Breath = :draw,
+  pub readonly pitch: Int = 0,
+
   level: F64 = 0.0,
   x: F64 = 1.0,
   y: F64 = 0.0,
@@ -22,9 +30,12 @@ pub fn Voice.new() -> Voice { Voice {} }
 
 pub fn Voice.is_silent(self) -> Bool { @level == 0.0 }
 
-// `bend` is how far the pitch is below the reed's own, and both are in cents.
-pub fn Voice.tune(edit self, pitch: Int, bend: Int, rate: F64) {
-  hertz = notes.hertz(pitch)
+// `bend` is how far the tone is below the reed's own pitch, in cents.
+pub fn Voice.give_air(edit self, tone: Tone, bend: Int, rate: F64) {
+  claim @has_air and @breath == tone.breath and @pitch == tone.pitch
+
+  (@has_air, @breath, @pitch) = (true, tone.breath, tone.pitch)
+  hertz = notes.hertz(@pitch)
   (@turn_x, @turn_y) = ((tau * hertz / rate).cos(), (tau * hertz / rate).sin())
 
   var power = 0.0
@@ -36,6 +47,8 @@ pub fn Voice.tune(edit self, pitch: Int, bend: Int, rate: F64) {
 
   for edit each in @weights { each /= power.sqrt() }
 }
+
+pub fn Voice.stop_air(edit self) { @has_air = false }
 
 // A free reed chops the air into pulses that are rich in odd harmonics. The mouth and the cover
 // then ring at pitches of their own, and a player bends by lowering the mouth's.
@@ -52,9 +65,14 @@ fn peak(hertz: F64, center: F64, width: F64) -> F64 {
 }
 
 // Adds the voice to a block. It swells while it has air, and dies right away once it hasn't.
-pub fn Voice.add_to(edit self, edit block: [F64], has_air: Bool, rate: F64) {
-  if @is_silent() and not has_air { return }
-  change = if has_air { 1.0 / (attack * rate) } else { -1.0 / (release * rate) }
+pub fn Voice.add_to(edit self, edit block: [F64], rate: F64) {
+  claim (@has_air, @breath, @pitch) == old (@has_air, @breath, @pitch)
+
+  // A voice that has stopped adds nothing until it's given air again.
+  claim if old @is_silent() and not @has_air { @is_silent() and identical(block, old block) }
+
+  if @is_silent() and not @has_air { return }
+  change = if @has_air { 1.0 / (attack * rate) } else { -1.0 / (release * rate) }
   for edit sample in block {
     @level = (@level + change).clamp(0.0, 1.0)
     (@x, @y) = (@x * @turn_x - @y * @turn_y, @x * @turn_y + @y * @turn_x)

@@ -2,6 +2,7 @@
 import ./chart { Rung }
 import ./harp { Harp }
 import ./notes { Note }
+import ./playing { Playing }
 
 // The key of the blues, in semitones above C.
 pub type Root = Int where 0 <= it < 12
@@ -15,7 +16,11 @@ const highest = 96
 
 // The scale is the root, the flat third, the fourth, the flat fifth, the fifth and the flat
 // seventh.
-pub fn is_blue(note: Note, root: Root) -> Bool { (note + 12 - root) % 12 is 0 | 3 | 5 | 6 | 7 | 10 }
+pub fn is_blue(note: Note, root: Root) -> Bool {
+  claim result == [0, 3, 5, 6, 7, 10].any(interval => (note - root - interval).floor_mod(12) == 0)
+
+  (note + 12 - root) % 12 is 0 | 3 | 5 | 6 | 7 | 10
+}
 
 pub data BluesNote { key note: Note, way: Rung?, factory_has_it: Bool }
 
@@ -32,6 +37,28 @@ pub fn survey(harp: Harp, root: Root) -> List<BluesNote> {
 
   claim every found in result { (found.way is not none) == chart.spans(harp, found.note) }
   claim every found in result { found.factory_has_it == chart.spans(Harp {}, found.note) }
+
+  // The notes go upward, so none is counted twice.
+  claim every i in 1..result.size { result[i - 1].note < result[i].note }
+
+  // The way that's shown for a note plays it, and no other way takes less bending.
+  claim every found in result {
+    if found.way is some(rung) {
+      chart.plays(harp, rung, found.note) and chart.bends_least(harp, rung, 10)
+    }
+  }
+
+  // A blues note is gained when it's in reach and wasn't at the factory, and lost the other way
+  // round.
+  claim every note in 0..=127 {
+    result.any(found => found.note == note and found.is_gained())
+      == (is_blue(note, root) and chart.spans(harp, note) and not chart.spans(Harp {}, note))
+  }
+
+  claim every note in 0..=127 {
+    result.any(found => found.note == note and found.is_lost())
+      == (is_blue(note, root) and chart.spans(Harp {}, note) and not chart.spans(harp, note))
+  }
 
   var found = List<BluesNote>()
   for note in 0..=127 {
@@ -51,6 +78,15 @@ pub fn survey(harp: Harp, root: Root) -> List<BluesNote> {
   }
 
   found
+}
+
+// The harm would be to call a note missing or lost when a player can play it.
+pub proof fn missing_notes_cannot_be_played(harp: Harp, root: Root, playing: Playing) {
+  claim every found in survey(harp, root) {
+    every tone in playing.tones(harp) {
+      found.way is not none or (tone.pitch - found.note * 100).abs() > 30
+    }
+  }
 }
 
 test "the blues in G is G, B flat, C, D flat, D and F" {

@@ -1,7 +1,7 @@
 // The chart of every note that a harmonica can play. Each hole has a ladder, with its higher reed
 // on the top rung, its lower reed on the bottom one, and its bends in between.
 import ./harp { Harp, HoleNumber, hole_count }
-import ./hole { Breath }
+import ./hole { Breath, Hole }
 import ./mouth { Tone }
 import ./notes { Note, semitone }
 
@@ -41,6 +41,15 @@ pub fn ladder(harp: Harp, number: HoleNumber) -> List<Rung> {
   claim result[0].note == max(reeds.blow, reeds.draw)
   claim result[result.size - 1].note == min(reeds.blow, reeds.draw)
 
+  // Each rung is a semitone below the last, and all but the bottom one are on the higher reed.
+  claim every i in 0..result.size - 1 {
+    result[i].bend == i
+      and result[i].note == result[0].note - i
+      and result[i].breath == result[0].breath
+  }
+
+  claim result[result.size - 1].bend == 0 and result[result.size - 1].breath != result[0].breath
+
   both = harp.hole(number)
   (higher, lower) = (both.higher_breath(), both.higher_breath().opposite())
   var rungs: List<Rung> = [Rung { hole: number, breath: higher, note: both.reed(higher) }]
@@ -60,20 +69,49 @@ pub spec fn spans(harp: Harp, note: Int) -> Bool {
   }
 }
 
+// How many semitones a hole has to be bent by to play a note, or none if it can't play it.
+spec fn bend_needed(reeds: Hole, note: Note) -> Int? {
+  (low, high) = (min(reeds.blow, reeds.draw), max(reeds.blow, reeds.draw))
+  if note == low { 0 } else if low < note <= high { high - note } else { none }
+}
+
+// Whether doing as a rung says sounds a note, exactly in tune.
+pub spec fn plays(harp: Harp, rung: Rung, note: Note) -> Bool {
+  rung.note == note and harp.hole(rung.hole).pitch(rung.breath, rung.bend * 100) == note * 100
+}
+
+// Whether no hole, up to the `last`, plays a rung's note with less bending.
+pub spec fn bends_least(harp: Harp, rung: Rung, last: Int) -> Bool {
+  every number in 1..=min(last, 10) {
+    if bend_needed(harp.hole(number), rung.note) is some(bend) { rung.bend <= bend }
+  }
+}
+
 // The way to play a note that takes the least bending, and then the one on the lowest hole.
 pub fn way_to_play(harp: Harp, note: Note) -> Rung? {
   claim (result is not none) == spans(harp, note)
-  claim if result is some(rung) {
-    rung.note == note and harp.hole(rung.hole).pitch(rung.breath, rung.bend * 100) == note * 100
-  }
+  claim if result is some(rung) { plays(harp, rung, note) and bends_least(harp, rung, 10) }
 
   var best: Rung? = none
   for number in 1..=hole_count {
-    rung = ladder(harp, number).first_where(it => it.note == note) else continue
+    invariant if best is some(rung) {
+      spans(harp, note) and plays(harp, rung, note) and bends_least(harp, rung, number - 1)
+    } else {
+      every earlier in 1..number { bend_needed(harp.hole(earlier), note) is none }
+    }
+
+    rung = rung_for(harp, number, note) else continue
     if best is none or rung.bend < (best?.bend else 0) { best = rung }
   }
 
   best
+}
+
+fn rung_for(harp: Harp, number: HoleNumber, note: Note) -> Rung? {
+  claim result?.bend == bend_needed(harp.hole(number), note)
+  claim if result is some(rung) { plays(harp, rung, note) }
+
+  ladder(harp, number).first_where(rung => rung.note == note)
 }
 
 // The number of rungs on the longest ladder.

@@ -116,6 +116,9 @@ fn rung_for(harp: Harp, number: HoleNumber, note: Note) -> Rung? {
 
 // The number of rungs on the longest ladder.
 pub fn height(harp: Harp) -> Int {
+  claim every number in 1..=10 { ladder(harp, number).size <= result }
+  claim any number in 1..=10 { ladder(harp, number).size == result }
+
   var longest = 0
   for number in 1..=hole_count { longest = max(longest, ladder(harp, number).size) }
 

@@ -29,6 +29,11 @@ pub fn Mouth.covers(self, hole: Int) -> Bool { @first <= hole <= @last }
 // The mouth that's as nearly centered on a place as the ends of the harmonica allow.
 pub fn Mouth.around(place: Place, width: Width) -> Mouth {
   claim result.width() == width and result.covers(hole_at(place))
+  claim result.last - result.first + 1 == width and result.first <= place / 100 + 1 <= result.last
+
+  // It's within half a hole of centered, unless an end stops it.
+  spec middle = 50 * (result.first - 1 + result.last)
+  claim (middle <= place + 50 or result.first == 1) and (middle >= place - 50 or result.last == 10)
 
   left_edge = place - width * hole_span / 2
   holes_before = (left_edge + hole_span / 2).floor_div(hole_span).clamp(0, hole_count - width)

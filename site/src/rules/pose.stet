@@ -4,9 +4,9 @@
 // pointer climbs takes in one more hole. Under that is the comb, with the holes in it, and under
 // that is the chart, where each rung that the pointer descends bends by one more semitone.
 import ./chart
-import ./harp { Harp, hole_count }
+import ./harp { Harp, HoleNumber, hole_count }
 import ./hole { Breath, Pull }
-import ./mouth { Mouth, Place, Width, hole_span, max_width }
+import ./mouth { Mouth, Place, Tone, Width, hole_span, max_width }
 import ./notes { semitone }
 
 // These heights are in pixels. The views are laid out by them too.
@@ -23,9 +23,31 @@ pub data Pose { place: Place = mouth.middle_of(4), width: Width = 1, pull: Pull 
 
 pub fn Pose.mouth(self) -> Mouth { Mouth.around(@place, @width) }
 
+// Whether the pointer is over a hole, leaving out a thousandth of it at each edge for rounding.
+spec fn is_over(across: F64, hole: HoleNumber) -> Bool {
+  F64(hole) - 0.999 <= 10.0 * across <= F64(hole) - 0.001
+}
+
 // `across` runs from 0 to 1 along the holes, and `y` is in pixels from the top of the cover. A drag
 // can take either of them off the surface.
 pub fn Pose.at(harp: Harp, across: F64, y: Int) -> Pose {
+  // The mouth is over the hole that's under the pointer, or at the end that the pointer has passed.
+  claim every hole in 1..=10 {
+    if is_over(across, hole) {
+      mouth.hole_at(result.place) == hole and result.mouth().first <= hole <= result.mouth().last
+    }
+  }
+
+  claim if 0.0 <= across <= 1.0 { (F64(result.place) - 1000.0 * across).abs() <= 1.001 }
+  claim if across <= 0.0 { result.mouth().first == 1 }
+  claim if across >= 1.0 { result.mouth().last == 10 }
+
+  // It takes in one more hole for each band that the pointer has climbed.
+  claim result.mouth().width() == 1 + [1, 2, 3].count(band => y < band * band_height)
+
+  // Nothing is bent until the pointer is past the middle of the top rung.
+  claim if y <= chart_top + rung_height(harp) / 2 { result.pull == 0 }
+
   length = hole_count * hole_span
   below_first_rung = (y - chart_top) * semitone / rung_height(harp) - semitone / 2
   Pose {
@@ -53,10 +75,56 @@ pub fn Pose.breath_at(self, harp: Harp, y: Int) -> Breath? {
   rungs.get((y - chart_top) / rung_height(harp))?.breath
 }
 
+// Pressing a rung, anywhere in the middle half of its height, plays its note alone and in tune.
+pub proof fn pressing_a_rung_plays_it(harp: Harp, hole: HoleNumber, i: Int, across: F64, y: Int) {
+  require is_over(across, hole), 0 <= i < chart.ladder(harp, hole).size
+  require rung_height(harp) <= 4 * (y - chart_top - i * rung_height(harp)) <= 3 * rung_height(harp)
+
+  spec rung = chart.ladder(harp, hole)[i]
+  spec pose = Pose.at(harp, across, y)
+  claim mouth.tones(harp, pose.mouth(), pose.breath_at(harp, y), pose.pull)
+    == [Tone { hole, breath: rung.breath, pitch: rung.note * 100 }]
+}
+
 // The arrow keys take the mouth over the same surface, by one hole, band or rung at a time.
 pub type Arrow = left | right | up | down
 
 pub fn Pose.moved(self, harp: Harp, arrow: Arrow) -> Pose {
+  spec before = @mouth()
+  spec after = result.mouth()
+
+  // Left and right move the mouth by one hole, unless it's at that end, and change nothing else.
+  claim if arrow == :left { after.first == max(before.first - 1, 1) }
+  claim if arrow == :right { after.last == min(before.last + 1, 10) }
+  claim if arrow is :left | :right { after.width() == before.width() and result.pull == @pull }
+
+  // Up eases a bend to the rung above, and with no bend, it takes in another hole.
+  claim if arrow == :up and @pull > 0 {
+    after == before and result.pull % 100 == 0 and @pull - 100 <= result.pull < @pull
+  }
+
+  claim if arrow == :up and @pull == 0 {
+    after.width() == min(before.width() + 1, 4)
+      and result.pull == 0
+      and after.first <= before.first
+      and before.last <= after.last
+  }
+
+  // Down lets go of a hole, and with only one left, it bends to the rung below, if there is one.
+  claim if arrow == :down and before.width() > 1 {
+    after.width() == before.width() - 1
+      and result.pull == @pull
+      and before.first <= after.first
+      and after.last <= before.last
+  }
+
+  spec bottom = 100 * (chart.height(harp) - 1)
+  claim if arrow == :down and before.width() == 1 {
+    after == before
+      and result.pull % 100 == 0
+      and if @pull < bottom { @pull < result.pull <= @pull + 100 } else { result.pull == bottom }
+  }
+
   match arrow {
     :left => @slid(-1)
     :right => @slid(1)

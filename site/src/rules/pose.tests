@@ -25,3 +25,8 @@ test "in any tuning, pressing the middle of a rung plays its note" (
     expect tones == [mouth.Tone { hole: number, breath: rung.breath, pitch: rung.note * 100 }]
   }
 }
+
+test "a surface with no width leaves the mouth on the harmonica" {
+  expect at(0.0 / 0.0, 100).mouth() == Mouth { first: 1, last: 1 }
+  expect at(1.0 / 0.0, 100).mouth() == Mouth { first: 10, last: 10 }
+}

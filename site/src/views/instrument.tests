@@ -1,6 +1,8 @@
 import test_tabs { css, open_tab }
 import ../sound/speakers { Speakers }
-import ../helpers { Listener, four_wide, point, sounding, three_wide, two_wide }
+import ../helpers {
+  Listener, four_wide, on_the_holes, point, sounding, surface, three_wide, two_wide,
+}
 
 with test_tabs, Speakers = Listener {}
 
@@ -14,6 +16,35 @@ test "the hole under the pointer sounds for as long as a breath key is held" {
   expect sounding(tab) == "blow 9"
   tab.key_up("f")
   expect sounding(tab) == ""
+}
+
+test "each hole and its ladder are drawn where the pointer has to be to play them" {
+  set_time_limit(120s)
+  tab = open_tab("/")
+  tab.resize(each(360, 1366), 900)
+  left = tab.bounding_box(surface()).x
+  for row in [css(".hole"), css(".rung:first-child")] {
+    boxes = tab.bounding_boxes(row)
+    expect boxes.size == 10
+    for i, box in boxes {
+      for x in [box.x + 1.0, box.x + box.width - 1.0] {
+        tab.point_at(surface(), x - left, on_the_holes)
+        expect tab.texts(css(".hole.covered")) == ["{i + 1}"]
+      }
+    }
+  }
+}
+
+test "each band of the cover is drawn where it gives the width that's written on it" {
+  tab = open_tab("/")
+  top = tab.bounding_box(surface()).y
+  for i, box in tab.bounding_boxes(css(".band")) {
+    for y in [box.y + 1.0, box.y + box.height - 1.0] {
+      point(tab, 5.0, y: y - top)
+      expect tab.count(css(".hole.covered")) == 4 - i
+      expect tab.texts(css(".band"))[i] == "{4 - i} holes"
+    }
+  }
 }
 
 test "moving up the cover widens the mouth, and the lips are drawn round those holes" {

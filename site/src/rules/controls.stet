@@ -32,18 +32,38 @@ pub type Held { holds: List<Hold> = [] }
 pub fn Held.new() -> Held { Held {} }
 
 pub fn Held.press(edit self, control: Control, holder: Holder) {
+  spec hold_is_new = not old @holds.has(Hold { control, holder })
+  claim @has(control)
+
+  // The later breath wins, but a key that repeats doesn't count as later.
+  claim if hold_is_new and control == :blow { @breath() == Breath.blow }
+  claim if hold_is_new and control == :draw { @breath() == Breath.draw }
+  claim if not hold_is_new or control is :cup | :bend { @breath() == old @breath() }
+
   hold = Hold { control, holder }
   if not @holds.has(hold) { @holds.push(hold) }
 }
 
 pub fn Held.release(edit self, control: Control, holder: Holder) {
+  // It lets go of that hold and no other.
+  claim every hold: Hold {
+    @holds.has(hold) == (old @holds.has(hold) and hold != Hold { control, holder })
+  }
+
   @holds.retain(hold => hold != Hold { control, holder })
 }
 
 pub fn Held.has(self, control: Control) -> Bool { @holds.any(hold => hold.control == control) }
 
 // Nobody can blow and draw at once, so the later of the two wins for as long as it's held.
-pub fn Held.breath(self) -> Breath? { @holds.filter_map(hold => hold.control.breath()).last() }
+pub fn Held.breath(self) -> Breath? {
+  // The harm would be a note that drones on with no key down, or none while one is.
+  claim (result is none) == not (@has(:blow) or @has(:draw))
+  claim if result == Breath.blow { @has(:blow) }
+  claim if result == Breath.draw { @has(:draw) }
+
+  @holds.filter_map(hold => hold.control.breath()).last()
+}
 
 test "the later breath wins, and the earlier one comes back when it's let go" {
   var held = Held()

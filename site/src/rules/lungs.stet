@@ -30,3 +30,15 @@ pub fn after(air: Air, breath: Breath?, milliseconds: Air) -> Air {
     none => air + (at_rest - air).clamp(-recovery * milliseconds, recovery * milliseconds)
   }
 }
+
+// From rest, a breath lasts for eight seconds either way, and no longer.
+pub proof fn lasts_eight_seconds(breath: Breath, milliseconds: Air) {
+  claim allow(after(at_rest, breath, milliseconds), breath) == (milliseconds < 8000)
+}
+
+// The page counts time in short steps, which comes to the same as one long one.
+pub proof fn steps_add_up(air: Air, breath: Breath?, first: Air, second: Air) {
+  require first + second <= capacity
+
+  claim after(after(air, breath, first), breath, second) == after(air, breath, first + second)
+}

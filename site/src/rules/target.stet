@@ -12,6 +12,14 @@ import ./playing { Playing }
 pub type Target = note(Note) | chord(lips: Mouth, breath: Breath, is_cupped: Bool?)
 
 pub fn Target.is_met_by(self, harp: Harp, playing: Playing) -> Bool {
+  // A note has to be played alone, and within 30 cents.
+  claim if self is :note(note) {
+    result
+      == (playing.lips.first == playing.lips.last
+        and playing.breath is some(breath)
+        and (harp.hole(playing.lips.first).pitch(breath, playing.pull) - note * 100).abs() <= 30)
+  }
+
   match self {
     :note(note) => playing.tones(harp) is [tone] and notes.heard_as(tone.pitch) == note
     :chord(lips, breath, is_cupped) => playing.lips == lips

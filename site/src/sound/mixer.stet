@@ -52,6 +52,9 @@ pub fn Mixer.fill(edit self, edit output: [F32]) {
   // The harm would be to hear a bend pass the lower reed that's on the chart.
   claim @reeds.stays_above_lower_reeds(@cue.harp)
 
+  // A panic on the audio thread would end the sound until the page was reloaded.
+  claim never panics
+
   if @block.size != output.size / 2 { @block = List.filled(output.size / 2, 0.0) }
   @block.fill(0.0)
   @reeds.fill(edit @block, @cue.harp, @cue.playing)

@@ -5,6 +5,7 @@ const left_delays = [0.0297, 0.0411, 0.0533, 0.0677]
 const right_delays = [0.0319, 0.0379, 0.0571, 0.0641]
 
 type Echo { past: List<F64>, at: Int = 0, dulled: F64 = 0.0 }
+  claim 0 <= @at < @past.size
 
 fn Echo.new(seconds: F64, rate: F64) -> Echo {
   Echo { past: List.filled((seconds * rate).to_int_clamped(1, 100_000), 0.0) }

@@ -1,5 +1,7 @@
 // Steps and questions that the page's tests share.
+import json
 import test_tabs { BrowserTab, css, open_tab }
+import ./rules/harp { Harp }
 import ./sound/mixer { Cue }
 import ./sound/speakers { Speakers }
 
@@ -26,6 +28,22 @@ pub fn open_bench() -> BrowserTab {
   tab.click("Retune")
   tab
 }
+
+// There are 81 ways to tune a hole's two reeds, and these tunings give every hole each of them.
+pub fn every_pair_of_reeds() -> List<Harp> {
+  List.filled_by(81, n => {
+    var tuned = Harp {}
+    for i in 0..10 {
+      pair = (n + 31 * i) % 81
+      (tuned.blow[i], tuned.draw[i]) = (pair / 9 - 4, pair % 9 - 4)
+    }
+
+    tuned
+  })
+}
+
+// The page hears this as it would a change in another tab.
+pub fn set_tuning(tab: BrowserTab, tuned: Harp) { tab.store(:local, "harp", json.encode(tuned)) }
 
 pub fn surface() -> Text { css(".surface") }
 

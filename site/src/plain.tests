@@ -25,3 +25,35 @@ pub fn pitch(tuned: Harp, number: Int, breath: Breath, pull: Int) -> Int {
 }
 
 pub fn hertz(cents: Int) -> F64 { 261.6256 * (F64(cents - 6000) / 1200.0).exp2() }
+
+pub fn name(note: Int) -> Text {
+  "{"C D♭ D E♭ E F F♯ G A♭ A B♭ B".words().list()[note % 12]}{note / 12 - 1}"
+}
+
+// A hole's ladder, as the chart words it.
+pub fn ladder(tuned: Harp, number: Int) -> List<Text> {
+  (blow, draw) = (reed(tuned, number, :blow), reed(tuned, number, :draw))
+  var rungs = List<Text>()
+  for note in reverse 0..=127 {
+    if note == draw { rungs.push("draw {name(note)}") }
+    if note == blow { rungs.push("blow {name(note)}") }
+    if blow < note < draw or draw < note < blow { rungs.push("bend {name(note)}") }
+  }
+
+  rungs
+}
+
+pub fn reaches(tuned: Harp, note: Int) -> Bool {
+  for number in 1..=10 {
+    (blow, draw) = (reed(tuned, number, :blow), reed(tuned, number, :draw))
+    if min(blow, draw) <= note <= max(blow, draw) { return true }
+  }
+
+  false
+}
+
+pub fn blues_notes(root: Int) -> List<Int> {
+  List
+    .filled_by(9, octave => root + 12 * octave)
+    .flat_map(tonic => { [0, 3, 5, 6, 7, 10].map(interval => tonic + interval) })
+}

@@ -1,7 +1,14 @@
-import test_tabs { open_tab, role }
-import ../helpers { Listener, point, rung }
+import random
+import test_tabs { open_tab, role, wait }
+import ../helpers {
+  Listener, every_pair_of_reeds, lit_rungs, open_bench, point, rung, set_tuning, sounding,
+}
+import ../plain
+import ../rules/harp { Harp, Reed }
+import ../rules/hole { Breath }
 import ../rules/mouth { Mouth }
 import ../rules/playing { Playing }
+import ../rules/pose { Arrow }
 
 with test_tabs, Speakers = Listener {}
 
@@ -45,4 +52,73 @@ test "a browser that has no sound says so" {
   tab = open_tab("/")
   tab.press("d")
   expect tab.has_text(role(:alert), "wouldn't start the sound")
+}
+
+type Key = a | s | d | f
+type Move = toggle(Key) | arrow(Arrow) | raise(Reed)
+
+// The same seed gives the same moves. They don't wait long enough to run the lungs out.
+fn random_moves(seed: Int) -> List<Move> {
+  var rng = random.new(seed)
+  List.filled_by(60, i => {
+    reed = Reed { hole: rng.below(10) + 1, breath: Breath.all[rng.below(2)] }
+    if i % 6 == 5 {
+      Move.raise(reed)
+    } else if rng.below(3) == 0 {
+      Move.toggle(Key.all[rng.below(4)])
+    } else {
+      Move.arrow(Arrow.all[rng.below(4)])
+    }
+  })
+}
+
+test "whatever the player does, the speakers are asked for just what the screen shows" {
+  set_time_limit(120s)
+  seed = each(0..8)
+  var tuned = copy every_pair_of_reeds()[10 * seed], down = List<Key>()
+  tab = open_bench()
+  set_tuning(tab, tuned)
+  for move in [Move.toggle(:d)] + random_moves(seed) {
+    match move {
+      :toggle(key) if down.has(key) => {
+        tab.key_up(key.name)
+        down.retain(other => other != key)
+      }
+      :toggle(key) => {
+        tab.key_down(key.name)
+        down.push(key)
+      }
+      :arrow(arrow) => tab.press_in("Rails", arrow.name)
+      :raise(reed) => {
+        edit shifts = if reed.breath == :blow { tuned.blow } else { tuned.draw }
+        if shifts[reed.hole - 1] == 4 { continue }
+        shifts[reed.hole - 1] += 1
+        tab.click("Raise {reed.breath.name} {reed.hole}")
+        wait(500ms)  // The reed is tried out.
+      }
+    }
+
+    sent = Speakers.cue else panic("nothing was asked for")
+    breath = down.last_where(key => key is :d | :f).map(key => {
+      if key == :d { Breath.draw } else { Breath.blow }
+    })
+
+    expect sent.harp == tuned
+    expect sent.playing.breath == breath and sent.playing.is_cupped == down.has(:a)
+    expect (sounding(tab), lit_rungs(tab)) == plain_screen(tuned, sent.playing)
+  }
+}
+
+// The holes and the rungs that a plain harmonica would light.
+fn plain_screen(tuned: Harp, playing: Playing) -> (Text, List<Text>) {
+  breath = playing.breath else return ("", [])
+  var holes: Text = breath.name, rungs = List<Text>()
+  for number in playing.lips.first..=playing.lips.last {
+    holes += " {number}"
+    pitch = plain.pitch(tuned, number, breath, playing.pull)
+    kind = if pitch == 100 * plain.reed(tuned, number, breath) { breath.name } else { "bend" }
+    if pitch % 100 == 0 { rungs.push("{kind} {plain.name(pitch / 100)}") }
+  }
+
+  (holes, rungs)
 }

@@ -1,5 +1,7 @@
 import test_tabs { BrowserTab, css }
-import ../helpers { Listener, open_bench }
+import ../helpers { Listener, every_pair_of_reeds, open_bench, set_tuning }
+import ../plain
+import ../rules/harp { Harp }
 import ../sound/speakers { Speakers }
 
 with test_tabs, Speakers = Listener {}
@@ -46,4 +48,27 @@ test "the D key plays, and doesn't choose the key of D, while that list has the 
   tab.focus("Blues key")
   tab.key_down("d")
   expect tab.texts(css(".tile.sounding")) == ["D5 −4"] and tab.value("Blues key") == "7"
+}
+
+test "in many tunings and keys, the notes in reach, gained and lost are a plain harmonica's" {
+  set_time_limit(120s)
+  tab = open_bench()
+  for i, tuned in every_pair_of_reeds() {
+    root = i % 12
+    set_tuning(tab, tuned)
+    tab.store(:local, "root", "{root}")
+    scale = plain.blues_notes(root)
+    reached = scale.filter(note => plain.reaches(tuned, note))
+    missing = scale.filter(note => 60 <= note <= 96 and not reached.has(note))
+    gained = reached.filter(note => not plain.reaches(Harp {}, note)).map(note => plain.name(note))
+    lost = missing.filter(note => plain.reaches(Harp {}, note)).map(note => plain.name(note))
+    expect tab.texts(css(".tile:not(.missing) b")) == reached.map(note => plain.name(note))
+    expect tab.texts(css(".tile.missing b")) == missing.map(note => plain.name(note))
+    expect tab.texts(css(".tile.gained b")) == gained
+
+    var words: List<Text> = ["{reached.size} of {reached.size + missing.size} notes in reach"]
+    if not gained.is_empty() { words.push("Gained {gained.join(", ")}.") }
+    if not lost.is_empty() { words.push("Lost {lost.join(", ")}.") }
+    expect summary(tab) == words
+  }
 }

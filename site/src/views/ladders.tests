@@ -1,7 +1,9 @@
 import test_tabs { BrowserTab, css, open_tab }
+import ../plain
 import ../sound/speakers { Speakers }
 import ../helpers {
-  Listener, along, ladder, lit_rungs, open_bench, point, rung, sounding, surface, three_wide,
+  Listener, along, every_pair_of_reeds, ladder, lit_rungs, open_bench, point, rung, set_tuning,
+  sounding, surface, three_wide,
 }
 
 with test_tabs, Speakers = Listener {}
@@ -26,6 +28,15 @@ test "the chart lists each hole's reeds, with its bends between them" {
     "blow G6, bend F♯6, draw F6",
     "blow C7, bend B6, bend B♭6, draw A6",
   ]
+}
+
+test "however a hole's reeds are tuned, its ladder is a plain harmonica's" {
+  set_time_limit(120s)
+  tab = open_tab("/")
+  for tuned in every_pair_of_reeds() {
+    set_tuning(tab, tuned)
+    for number in 1..=10 { expect ladder(tab, number) == plain.ladder(tuned, number) }
+  }
 }
 
 test "each rung is drawn where the pointer has to be to play it" {

@@ -52,17 +52,37 @@ const ask = async expression => (await call("Runtime.evaluate", { expression }))
 const key = (type, letter) =>
   call("Input.dispatchKeyEvent", { type, key: letter, code: `Key${letter.toUpperCase()}` });
 
-// This runs in the page. It gives the loudest frequency in the harmonica's range, or 0 for none.
+async function arrow(way) {
+  for (const type of ["keyDown", "keyUp"]) {
+    await call("Input.dispatchKeyEvent", { type, key: `Arrow${way}`, code: `Arrow${way}` });
+  }
+}
+
+// This waits for the button to be drawn.
+const click = label => eventually(
+  `[...document.querySelectorAll("button")]
+    .filter(button => (button.ariaLabel ?? button.textContent.trim()) === "${label}")
+    .map(button => button.click()).length`,
+  count => count === 1,
+  `one ${label} button`,
+);
+
+// This runs in the page. `loudest` gives the loudest frequency in the harmonica's range, or 0 for
+// none, and `level` gives the decibels at one frequency.
 function tapTheSpeakers() {
   const connect = AudioNode.prototype.connect;
   AudioNode.prototype.connect = function (target) {
     const tap = new AnalyserNode(this.context, { fftSize: 16384, smoothingTimeConstant: 0 });
     connect.call(this, tap);
-    window.loudest = () => {
+    const step = this.context.sampleRate / tap.fftSize;
+    const spectrum = () => {
       const levels = new Float32Array(tap.frequencyBinCount);
       tap.getFloatFrequencyData(levels);
-      const step = this.context.sampleRate / tap.fftSize;
-      const heard = levels.fill(-Infinity, 0, Math.round(250 / step));
+      return levels;
+    };
+    window.level = hertz => spectrum()[Math.round(hertz / step)];
+    window.loudest = () => {
+      const heard = spectrum().fill(-Infinity, 0, Math.round(250 / step));
       const peak = Math.max(...heard);
       return peak < -50 ? 0 : heard.indexOf(peak) * step;
     };
@@ -83,6 +103,16 @@ async function eventually(expression, isRight, what) {
 const hear = hertz =>
   eventually("window.loudest?.()", heard => Math.abs(heard - hertz) < 4, `${hertz} Hz`);
 
+// A note that's this loud, in decibels, is plainly audible.
+const audible = -35;
+
+// The harmonic is measured against its note, and only while that's audible.
+const hearThirdHarmonic = (hertz, isRight, what) => eventually(
+  `level(${hertz}) > ${audible} ? level(${3 * hertz}) - level(${hertz}) : "no note"`,
+  isRight,
+  what,
+);
+
 try {
   const { targetId } = await call("Target.createTarget", { url: "about:blank" });
   ({ sessionId } = await call("Target.attachToTarget", { targetId, flatten: true }));
@@ -101,6 +131,29 @@ try {
   await hear(523.3);
   await key("keyUp", "f");
   await hear(0);
+
+  // Draw 4 is retuned while it's bent, and then blow 4 is raised until it stops that bend.
+  await key("keyDown", "d");
+  await hear(554.4);
+  await click("Retune");
+  await click("Raise draw 4");
+  await hear(587.3);
+  await click("Raise blow 4");
+  await click("Raise blow 4");
+  await hear(604.5);
+  await key("keyUp", "d");
+
+  // Blow 10 bends to a B. Cupping takes away its third harmonic, and not the note.
+  for (let hole = 4; hole < 10; hole++) await arrow("Right");
+  await key("keyDown", "f");
+  await hear(1975.5);
+  await hearThirdHarmonic(1975.5, decibels => decibels > -35, "an open note");
+  await key("keyDown", "a");
+  await hearThirdHarmonic(1975.5, decibels => decibels < -42, "a cupped note");
+
+  // A wider mouth takes in hole 9, which is bent too.
+  await arrow("Up");
+  await eventually("Math.min(level(1480), level(1975.5))", level => level > audible, "a bent chord");
 } finally {
   sessionId = undefined;
   call("Browser.close");

@@ -101,6 +101,15 @@ test "there's silence before a breath, and again soon after it" {
   expect loudness(record(edit reeds, on(4, none), 10)) < 0.000001
 }
 
+test "a reed that the mouth leaves dies away in 18 ms" {
+  var reeds = Reeds(rate)
+  _ = record(edit reeds, on(4, :draw), 40)
+  _ = record(edit reeds, on(8, :draw), 6)
+  expect not reeds.voices[3].is_silent()
+  _ = record(edit reeds, on(8, :draw), 1)
+  expect reeds.voices[3].is_silent()
+}
+
 test "the old reed stops before the breath turns round" {
   var reeds = Reeds(rate)
   _ = record(edit reeds, on(4, :draw), 40)

@@ -134,6 +134,23 @@ test "a taller chart's rungs are still drawn where they're played" {
   expect lit_rungs(tab) == ["bend E4"]
 }
 
+test "a drag and the arrows both reach each bend of a taller ladder, and the needle follows" {
+  set_time_limit(120s)
+  tab = open_bench()
+  for _ in 0..2 { tab.click("Lower blow 3") }
+  tab.click("Raise draw 3")
+
+  // This ladder has eight rungs, of 22 pixels each.
+  point(tab, 3.0, y: 163.0)
+  tab.pointer_down()
+  is_dragging = each(true, false)
+  for i, name in ["B4", "B♭4", "A4", "A♭4", "G4", "F♯4"] {
+    y = 185.0 + 22.0 * F64(i)
+    if is_dragging { point(tab, 3.0, y: y) } else { tab.press("down") }
+    expect lit_rungs(tab) == ["bend {name}"] and needle_height(tab) == y
+  }
+}
+
 test "a right click takes no breath" {
   tab = open_tab("/")
   tab.right_click(css(".rung", text: "blow C5"))

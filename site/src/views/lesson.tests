@@ -1,5 +1,5 @@
 import test_tabs { BrowserTab, css, open_blank_tab, open_tab, wait }
-import ../helpers { Listener, lit_rungs, point, sounding, three_wide, two_wide }
+import ../helpers { Listener, lit_rungs, open_bench, point, sounding, three_wide, two_wide }
 import ../sound/speakers { Speakers }
 
 with test_tabs, Speakers = Listener {}
@@ -115,6 +115,19 @@ test "the missing note holds its lesson up until a reed is retuned" {
   expect prompt(tab) == "Next: draw 6, bent 1 semitone" and not tab.is_visible("Retune a reed")
   for _ in 0..4 { press_the_ringed_note(tab) }
   expect tab.texts(css(".learned button")) == ["The missing note"]
+}
+
+test "a riff is written and shown for the harmonica as it's tuned" {
+  tab = open_bench()
+  tab.click("Raise draw 6")
+  tab.click("Raise draw 6")
+  tab.click("Learn")
+  tab.click("The missing note")
+  expect tab.texts(css(".riff b")).join(" ") == "−4 −5 6 −6′ 6 −5 6"
+  expect tab.texts(css(".riff .bend small")) == ["B♭5"]
+  tab.click("Show me")
+  wait(1400ms)
+  expect lit_rungs(tab) == ["bend B♭5"]
 }
 
 test "away from the Learn panel, nothing is asked for or counted" {

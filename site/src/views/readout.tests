@@ -1,5 +1,5 @@
 import test_tabs { BrowserTab, css, open_tab, wait }
-import ../helpers { Listener, point, rung, sounding, three_wide }
+import ../helpers { Listener, open_bench, point, rung, sounding, three_wide }
 import ../sound/speakers { Speakers }
 
 with test_tabs, Speakers = Listener {}
@@ -22,6 +22,15 @@ test "the readout names a chord, a bend, and the cracks between notes" {
   expect words(tab) == "B4~B♭4 draw 3, bent 50 cents"
   point(tab, 5.0, y: rung(3.0))
   expect words(tab) == "F5~E5 draw 5, bent as far as it goes"
+}
+
+test "a bend is measured from the reed as it's tuned" {
+  tab = open_bench()
+  tab.click("Raise draw 4")
+  tab.key_down("d")
+  expect words(tab) == "E♭5 draw 4"
+  tab.key_down("s")
+  expect words(tab) == "D5 draw 4, bent 1 semitone"
 }
 
 test "a long draw fills the lungs and falls silent, and a blow makes room again" {

@@ -27,27 +27,69 @@ and the lessons learned are kept in the browser.
 
 ## The rules that it keeps
 
-These are proved, for every tuning, in site/src/rules.
+### Proved, for every tuning
+
+The brief's three rules:
 
 - **Only adjacent holes under the mouth sound, all in the same breath direction.** Each of those
-  holes sounds once, and with no breath, none does (`mouth.tones`).
+  holes sounds once, and with no breath, none does (`mouth.tones`, `Playing.tones`).
 - **A bend never passes the hole's lower reed.** Only the higher reed bends, and it follows the
   player down to a quarter tone above the lower one (`Hole.pitch`).
-- **The chart lists as bends exactly the semitones strictly between each hole's two reeds**
-  (`chart.ladder`). Each can be played in tune, and a hole can play no note that isn't listed.
+- **The chart lists as bends exactly the semitones strictly between each hole's two reeds,** from
+  the highest down (`chart.ladder`). Each can be played in tune, and a hole can play no note that
+  isn't listed.
+
+The synthesizer (`Mixer.fill`, `Reeds`):
+
+- Air goes to just the holes under the mouth, or to none while the breath turns round. A reed with
+  no air never starts to sound, and a blow never overlaps a draw, even as the old reeds die away.
+- A reed that has air is set to the pitch that the player's tuning gives it, for as much of the bend
+  as has glided in. That's never below its hole's lower reed. A note that starts from silence has its
+  breath and its whole bend at once.
+- Making a block of sound never panics.
+
+The controls:
+
+- The mouth is over the hole under the pointer, apart from a thousandth of a hole at each edge, and
+  stays at the end that a drag has passed. Each band of the cover adds a hole (`Pose.at`).
+- Pressing the middle half of a rung plays its note, alone and in tune (`pressing_a_rung_plays_it`).
+- ← and → move the mouth by one hole, as far as the ends. ↑ and ↓ widen or narrow it by one hole, or
+  take the bend to the next rung (`Pose.moved`).
+- The keys and pads give a breath exactly while Blow or Draw is held, and a new press of either one
+  wins (`Held`). Breathing by pressing the harmonica itself is only tested.
+- The lungs last eight seconds either way from rest, and come back within two (`lungs`).
+
+Retuning and the lessons:
+
 - Retuning moves the reed that's chosen and no other (`Harp.retune`).
-- A blues note is listed as in reach exactly when it's one of some hole's reeds or lies between them
-  (`blues.survey`). Which notes make up the blues scale is only tested.
-- The way of playing that a lesson shows is one that the lesson accepts (`Target.way`).
+- A blues note is listed once, and as in reach exactly when it's one of some hole's reeds or lies
+  between them. The way that's given for it plays it in tune, with the least bending, and a note that
+  has none can't be played at all (`blues.survey`).
+- A blues note is gained exactly when it's in reach and wasn't at the factory, and lost exactly when
+  it's the other way round.
+- A lesson accepts a note exactly when it's played alone and within 30 cents, and it accepts the way
+  of playing that it shows (`Target`). Which chords it refuses is only tested.
 
-The proofs are about the notes that the page asks for. The rest is only tested:
+### Only tested
 
-- **The sound.** Tests measure the synthesizer's pitches, chords, bends, cupping and silence, and
-  test/real_audio.mjs measures the built page's output in Chromium. Its tone has been checked by
-  those measurements, and not by ear.
-- **The page.** Tests play it by pointer, keys and touch, and read back the chart, the readout, the
-  blues notes, the lessons and what's saved.
+The proofs stop at the pitch that a reed is set to, and at the values that the page is given to draw.
+Many of the tests compare with site/src/plain.tests, a plain harmonica that uses none of the rules'
+functions.
+
+- **The samples.** Tests measure the pitch of both reeds and each bend on every hole, and of single
+  notes and bent chords in generated tunings. They check that a bend in the middle of a note arrives,
+  that a reed stops in 18 ms, and that cupping muffles the overtones and keeps at least half of the
+  level on every hole. The tone has been checked by such measurements, and not by ear.
+- **The way from the page to the synthesizer.** Tests check that the speakers are asked for what the
+  screen shows. test/real_audio.mjs then plays, retunes, bends and cups the built page in Chromium,
+  and measures its output.
+- **The page.** Tests play it by pointer, keys and touch, and check that the holes, bands and rungs
+  are drawn where the proofs take them to be. They read back the chart for every way to tune each
+  hole, and the readout, the blues notes, the lessons and what's saved. Its timers, for the lungs and
+  the lessons, are only tested too.
 - **The notes** of the factory's tuning, the named tunings and the riffs.
+
+A saved tuning is checked when it's loaded, and one that's out of range gives way to the factory's.
 
 ## What the brief left open
 
@@ -56,6 +98,8 @@ The proofs are about the notes that the page asks for. The rest is only tested:
 - The mouth covers one to four holes. If both breath keys are down, the later one wins.
 - A reed that the mouth leaves dies away in 18 ms, and the compartment has a short echo. A new breath
   waits for the old one's reeds to stop.
+- Cupped hands close less tightly on a high note, so that it's muffled and still plainly heard. A
+  chord goes by its highest note.
 - The lungs last eight seconds either way from rest, and come back within two.
 - A pitch counts as a note within 30 cents. Lessons don't mind rhythm or wrong notes.
 - The blues notes are counted from C4 to C7, along with any beyond that a retuned reed reaches.

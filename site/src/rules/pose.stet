@@ -16,6 +16,10 @@ pub const comb_height = 62
 pub const chart_gap = 18
 const chart_top = cover_height + comb_height + chart_gap
 
+// How far the pointer is below the top of the cover. A drag is followed this far off the surface.
+pub const max_height = 10_000
+pub type Height = Int where -max_height <= it <= max_height
+
 // The rungs close up to keep a retuned chart in the same space, until they'd be too small to read.
 pub fn rung_height(harp: Harp) -> Int { (170 / chart.height(harp)).clamp(22, 34) }
 
@@ -30,7 +34,7 @@ spec fn is_over(across: F64, hole: HoleNumber) -> Bool {
 
 // `across` runs from 0 to 1 along the holes, and `y` is in pixels from the top of the cover. A drag
 // can take either of them off the surface.
-pub fn Pose.at(harp: Harp, across: F64, y: Int) -> Pose {
+pub fn Pose.at(harp: Harp, across: F64, y: Height) -> Pose {
   // The mouth is over the hole that's under the pointer, or at the end that the pointer has passed.
   claim every hole in 1..=10 {
     if is_over(across, hole) {
@@ -47,6 +51,8 @@ pub fn Pose.at(harp: Harp, across: F64, y: Int) -> Pose {
 
   // Nothing is bent until the pointer is past the middle of the top rung.
   claim if y <= chart_top + rung_height(harp) / 2 { result.pull == 0 }
+
+  claim never panics
 
   length = hole_count * hole_span
   below_first_rung = (y - chart_top) * semitone / rung_height(harp) - semitone / 2
@@ -69,14 +75,20 @@ fn settled(pull: Pull) -> Pull {
 }
 
 // The breath that plays the rung at this height, or none if the pointer isn't on a rung.
-pub fn Pose.breath_at(self, harp: Harp, y: Int) -> Breath? {
+pub fn Pose.breath_at(self, harp: Harp, y: Height) -> Breath? {
   if y < chart_top { return none }
   rungs = chart.ladder(harp, mouth.hole_at(@place))
   rungs.get((y - chart_top) / rung_height(harp))?.breath
 }
 
 // Pressing a rung, anywhere in the middle half of its height, plays its note alone and in tune.
-pub proof fn pressing_a_rung_plays_it(harp: Harp, hole: HoleNumber, i: Int, across: F64, y: Int) {
+pub proof fn pressing_a_rung_plays_it(
+  harp: Harp,
+  hole: HoleNumber,
+  i: Int,
+  across: F64,
+  y: Height,
+) {
   require is_over(across, hole), 0 <= i < chart.ladder(harp, hole).size
   require rung_height(harp) <= 4 * (y - chart_top - i * rung_height(harp)) <= 3 * rung_height(harp)
 

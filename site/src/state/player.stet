@@ -6,7 +6,7 @@ import ../rules/lungs { Air }
 import ../rules/mouth { Mouth }
 import ../rules/notes { semitone }
 import ../rules/playing { Gesture, Playing }
-import ../rules/pose { Arrow, Pose }
+import ../rules/pose { Arrow, Height, Pose, max_height }
 import ./workbench
 
 // A pointer that's down on the surface breathes by itself, unless a key or a pad says otherwise.
@@ -63,7 +63,7 @@ pub fn let_go() {
 // There's only one mouth, so while one finger is down, the others don't move it.
 fn has_the_mouth(event: PointerEvent) -> Bool { @press is none or @press?.pointer == event.id }
 
-fn height_of(event: PointerEvent) -> Int { event.y.to_int_clamped(-10_000, 10_000) }
+fn height_of(event: PointerEvent) -> Height { event.y.to_int_clamped(-max_height, max_height) }
 
 pub fn point(event: PointerEvent) {
   if not has_the_mouth(event) { return }

@@ -25,6 +25,13 @@ test "the speakers are left alone until the first key, and then play what the pl
   expect tab.count(role(:alert)) == 0
 }
 
+test "Show me is heard when it's the first thing that's pressed, by the keyboard" {
+  tab = open_tab("/")
+  tab.press_in("Show me", "enter")
+  expect sounding(tab) == "blow 4"
+  expect Speakers.cue?.playing == Playing { lips: Mouth { first: 4, last: 4 }, breath: :blow }
+}
+
 test "the rails are heard until they're switched off, and the bass follows the key of the blues" {
   tab = open_tab("/")
   tab.press("d")

@@ -1,5 +1,5 @@
 import random
-import test_tabs { open_tab, role, wait }
+import test_tabs { css, open_tab, role, wait }
 import ../helpers {
   Listener, every_pair_of_reeds, lit_rungs, open_bench, point, rung, set_tuning, sounding,
 }
@@ -9,6 +9,7 @@ import ../rules/hole { Breath }
 import ../rules/mouth { Mouth }
 import ../rules/playing { Playing }
 import ../rules/pose { Arrow }
+import ../sound/mixer { Cue }
 
 with test_tabs, Speakers = Listener {}
 
@@ -30,6 +31,28 @@ test "Show me is heard when it's the first thing that's pressed, by the keyboard
   tab.press_in("Show me", "enter")
   expect sounding(tab) == "blow 4"
   expect Speakers.cue?.playing == Playing { lips: Mouth { first: 4, last: 4 }, breath: :blow }
+}
+
+test "a page's first button sounds the same whether it's clicked or pressed by the keyboard" {
+  set_time_limit(120s)
+  key = each("enter", "space")
+  tab = open_tab("/")
+  steppers: List<Text> = ["Lower blow 1", "Raise draw 10"]
+
+  // The keyboard has its own keys for the pads, and the arrows for the tabs.
+  for button in tab.texts(css("button:not(.pad):not([role=tab])")) + steppers {
+    var heard = List<Cue?>()
+    for is_clicked in [true, false] {
+      tab.store(:local, "harp", none)
+      tab.reload()
+      Speakers.cue = none
+      if steppers.has(button) { tab.press_in("Learn", "right") }
+      if is_clicked { tab.click(button) } else { tab.press_in(button, key) }
+      heard.push(Speakers.cue)
+    }
+
+    expect heard[0] is not none and heard[1] == heard[0]
+  }
 }
 
 test "the rails are heard until they're switched off, and the bass follows the key of the blues" {

@@ -39,7 +39,7 @@ test "a page's first button sounds the same whether it's clicked or pressed by t
   tab = open_tab("/")
   steppers: List<Text> = ["Lower blow 1", "Raise draw 10"]
 
-  // The keyboard has its own keys for the pads, and the arrows for the tabs.
+  // The pads have keys of their own, and a tab makes no sound.
   for button in tab.texts(css("button:not(.pad):not([role=tab])")) + steppers {
     var heard = List<Cue?>()
     for is_clicked in [true, false] {

@@ -66,6 +66,27 @@ test "a tuning of one's own can be had back after it's replaced" {
   expect row(tab, 1) == "B3, D4, D♭ C" and row(tab, 5) == "E5, F5, none"
 }
 
+test "reeds that are retuned before an Undo can be had back too" {
+  tab = open_bench()
+  tab.click("Lower blow 1")
+  tab.type("Tuning", "Country")
+  tab.click("Raise draw 9")
+  tab.click("Undo")
+  expect row(tab, 1) == "B3, D4, D♭ C" and row(tab, 9) == "G6, F6, F♯"
+  expect tab.is_visible("Undo")
+  tab.click("Undo")
+  expect row(tab, 1) == "C4, D4, D♭" and row(tab, 9) == "G6, F♯6, none"
+}
+
+test "a tuning that this tab hadn't heard of can be had back after it's replaced" {
+  tab = open_bench()
+  tab.store(:local, "harp", `{"blow":[-1,0,0,0,0,0,0,0,0,0]}`, is_heard: false)
+  tab.type("Tuning", "Country")
+  expect tab.is_visible("Undo")
+  tab.click("Undo")
+  expect row(tab, 1) == "B3, D4, D♭ C"
+}
+
 test "two tabs retune the same harmonica" {
   (first, second) = (open_bench(), open_bench())
   first.click("Raise draw 1")

@@ -1,5 +1,8 @@
+import json
+import random
 import test_tabs { BrowserTab, css, open_blank_tab, wait }
 import ../helpers { Listener, open_bench, ladder, lit_rungs, sounding }
+import ../rules/harp { Harp }
 import ../sound/speakers { Speakers }
 
 with test_tabs, Speakers = Listener {}
@@ -85,6 +88,48 @@ test "a tuning that this tab hadn't heard of can be had back after it's replaced
   expect tab.is_visible("Undo")
   tab.click("Undo")
   expect row(tab, 1) == "B3, D4, D♭ C"
+}
+
+fn saved_tuning(tab: BrowserTab) -> Harp {
+  json.try_decode<Harp>(tab.stored(:local, "harp") else "\{}") else panic("it can't be read")
+}
+
+test "whatever replaces a tuning of one's own, there's an Undo that brings it back" {
+  set_time_limit(120s)
+  var rng = random.new(each(0..6))
+  tab = open_bench()
+
+  // The tunings that the player has made and hasn't got any more. Like the toasts, the newest is
+  // first.
+  var replaced = List<Harp>()
+  for _ in 0..14 {
+    before = saved_tuning(tab)
+    var wanted = Tuning.all[rng.below(Tuning.all.size)].harp()
+    match rng.below(5) {
+      0 => {
+        tab.click("Raise draw {rng.below(4) + 1}")
+        continue
+      }
+      1 => {
+        wanted.blow[0] = rng.below(4) + 1
+        tab.store(:local, "harp", json.encode(wanted), is_heard: rng.below(2) == 0)
+        continue
+      }
+      2 | 3 if not replaced.is_empty() => {
+        i = rng.below(replaced.size)
+        wanted = replaced.remove(i)
+        tab.click(css(".toast:nth-child({i + 1}) button", text: "Undo"))
+      }
+      else => {
+        tuning = Tuning.of(wanted) else panic("it's a named tuning")
+        if tab.value("Tuning") == tuning.name { continue }
+        tab.type("Tuning", tuning.title)
+      }
+    }
+
+    if Tuning.of(before) is none and before != wanted { replaced.insert(0, before) }
+    expect saved_tuning(tab) == wanted and tab.count(css(".toast")) == replaced.size
+  }
 }
 
 test "two tabs retune the same harmonica" {

@@ -17,12 +17,19 @@ pub fn set_root(root: Root) { @saved_root.set(root) }
 
 pub fn retune(reed: Reed, semitones: Shift) { @saved.change(it => it.retune(reed, semitones)) }
 
-// A tuning of the player's own isn't in the list, so they get a chance to have it back.
+// A tuning of the player's own isn't in the list, so they get a chance to have it back. That goes
+// for one that an Undo replaces, too.
 pub action choose(tuning: Tuning) {
   overlap if running
 
-  before = @tuned
-  @saved.set(tuning.harp())
-  if Tuning.of(before) is not none { return }
-  if await toasts.show_with_button("Your own tuning was replaced.", "Undo") { @saved.set(before) }
+  var wanted = tuning.harp()
+  loop {
+    before = swap_in(wanted)
+    if before == wanted or Tuning.of(before) is not none { return }
+    if not await toasts.show_with_button("Your own tuning was replaced.", "Undo") { return }
+    wanted = before
+  }
 }
+
+// Gives the newest saved tuning, which may be another tab's that this one hasn't heard of.
+fn swap_in(wanted: Harp) -> Harp { @saved.change(it => replace(edit it, copy wanted)) }

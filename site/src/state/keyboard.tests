@@ -21,6 +21,20 @@ test "the arrows slide, bend and widen the mouth" {
   expect sounding(tab) == "draw 9"
 }
 
+test "one press of the up arrow eases a bend, however often the down arrow was pressed" {
+  tab = open_tab("/")
+  tab.key_down("d")
+  press_all(tab, "down down down down up")
+  expect lit_rungs(tab) == ["bend D♭5"]
+}
+
+test "one press of the up arrow eases a bend that was brought from a longer ladder" {
+  tab = open_tab("/")
+  tab.key_down("d")
+  press_all(tab, "left down down down down right up")
+  expect lit_rungs(tab) == ["bend D♭5"]
+}
+
 test "the arrows leave the mouth alone while they're choosing a panel" {
   tab = open_tab("/")
   tab.press_in("Learn", "left")

@@ -147,6 +147,22 @@ pub fn Pose.moved(self, harp: Harp, arrow: Arrow) -> Pose {
   }
 }
 
+// The harm would be an arrow that seems broken, because it moves a bend that can't be heard.
+pub proof fn arrows_are_heard_to_bend(harp: Harp, pose: Pose) {
+  require pose.width == 1
+
+  spec reeds = harp.hole(pose.mouth().first)
+  spec breath = reeds.higher_breath()
+  spec pitch = reeds.pitch(breath, pose.pull)
+  claim if pitch < 100 * max(reeds.blow, reeds.draw) {
+    reeds.pitch(breath, pose.moved(harp, :up).pull) > pitch
+  }
+
+  claim if pitch > 100 * min(reeds.blow, reeds.draw) + 50 {
+    reeds.pitch(breath, pose.moved(harp, :down).pull) < pitch
+  }
+}
+
 fn Pose.slid(self, holes: Int) -> Pose {
   first = (@mouth().first + holes).clamp(1, hole_count + 1 - @width)
   Pose { ..self, place: (first - 1) * hole_span + @width * hole_span / 2 }

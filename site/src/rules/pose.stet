@@ -105,6 +105,10 @@ pub fn Pose.moved(self, harp: Harp, arrow: Arrow) -> Pose {
   spec before = @mouth()
   spec after = result.mouth()
 
+  // A pull may have come from a longer ladder, so a bend is counted only as far as this one goes.
+  spec bottom = 100 * (chart.ladder(harp, mouth.hole_at(@place)).size - 1)
+  spec bent = min(@pull, bottom)
+
   // Left and right move the mouth by one hole, unless it's at that end, and change nothing else.
   claim if arrow == :left { after.first == max(before.first - 1, 1) }
   claim if arrow == :right { after.last == min(before.last + 1, 10) }
@@ -112,7 +116,7 @@ pub fn Pose.moved(self, harp: Harp, arrow: Arrow) -> Pose {
 
   // Up eases a bend to the rung above, and with no bend, it takes in another hole.
   claim if arrow == :up and @pull > 0 {
-    after == before and result.pull % 100 == 0 and @pull - 100 <= result.pull < @pull
+    after == before and result.pull % 100 == 0 and bent - 100 <= result.pull < bent
   }
 
   claim if arrow == :up and @pull == 0 {
@@ -130,20 +134,20 @@ pub fn Pose.moved(self, harp: Harp, arrow: Arrow) -> Pose {
       and after.last <= before.last
   }
 
-  spec bottom = 100 * (chart.height(harp) - 1)
   claim if arrow == :down and before.width() == 1 {
     after == before
       and result.pull % 100 == 0
       and if @pull < bottom { @pull < result.pull <= @pull + 100 } else { result.pull == bottom }
   }
 
+  last_rung = (chart.ladder(harp, mouth.hole_at(@place)).size - 1) * semitone
   match arrow {
     :left => @slid(-1)
     :right => @slid(1)
-    :up if @pull > 0 => Pose { ..self, pull: (@pull - 1) / semitone * semitone }
+    :up if @pull > 0 => Pose { ..self, pull: (min(@pull, last_rung) - 1) / semitone * semitone }
     :up => Pose { ..self, width: min(@width + 1, max_width) }
     :down if @width > 1 => Pose { ..self, width: @width - 1 }
-    :down => Pose { ..self, pull: min((@pull / semitone + 1) * semitone, deepest_pull(harp)) }
+    :down => Pose { ..self, pull: min((@pull / semitone + 1) * semitone, last_rung) }
   }
 }
 

@@ -20,8 +20,6 @@ view Page() {
     on.pointerdown={speaker.wake()}
     // A finger doesn't count as permission for sound until it's lifted.
     on.pointerup={speaker.wake()}
-    // A button that's pressed by the keyboard, or by a screen reader, sends only this.
-    on.click={speaker.wake()}
   >
     <Masthead class="masthead"/>
     <div class="stage">

@@ -30,6 +30,14 @@ pub fn wake() {
   @is_awake = true
 }
 
+// A button that's pressed by the keyboard, or by a screen reader, may send nothing but a click.
+task wake_on_click {
+  loop {
+    await Window.wait_for(["click"])
+    wake()
+  }
+}
+
 task play {
   run while @is_awake
 

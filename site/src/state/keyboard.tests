@@ -42,6 +42,14 @@ test "the arrows leave the mouth alone while they're choosing a panel" {
   expect tab.is_visible("Why it bends") and sounding(tab) == "blow 4"
 }
 
+test "the down arrow bends after a panel's tab has been clicked" {
+  tab = open_tab("/")
+  tab.click("How to play")
+  tab.key_down("d")
+  tab.press("down")
+  expect lit_rungs(tab) == ["bend D♭5"]
+}
+
 test "pressing the harmonica takes the arrows back from the panels" {
   tab = open_tab("/")
   tab.click("Retune")

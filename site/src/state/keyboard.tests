@@ -1,5 +1,6 @@
 import test_tabs { BrowserTab, css, open_tab }
-import ../helpers { Listener, lit_rungs, sounding }
+import ../helpers { Listener, lit_rungs, open_bench, sounding }
+import ../rules/pose { Arrow }
 import ../sound/speakers { Speakers }
 
 with test_tabs, Speakers = Listener {}
@@ -48,6 +49,32 @@ test "the down arrow bends after a panel's tab has been clicked" {
   tab.key_down("d")
   tab.press("down")
   expect lit_rungs(tab) == ["bend D♭5"]
+}
+
+// The holes that a blow sounds, and what has been chosen among the tabs and in the lists.
+fn mouth_and_choices(tab: BrowserTab) -> (Text, List<Text>) {
+  tab.key_down("f")
+  holes = sounding(tab)
+  tab.key_up("f")
+  var choices = tab.texts(css("[role=tab][aria-selected=true]"))
+  for name in ["harp", "root"] { choices.push(tab.stored(:local, name) else "") }
+
+  (holes, choices)
+}
+
+test "wherever the focus is, an arrow either moves the mouth or makes a choice, and never both" {
+  set_time_limit(120s)
+  focus = each("Rails", "Retune", "Blues key", "Tuning", "Raise draw 1", "Harmonica")
+  tab = open_bench()
+  tab.type("Tuning", "Paddy Richter")
+  for arrow in [Arrow.up, :down, :left, :right] {
+    tab.click("Retune")
+    tab.focus(focus)
+    before = mouth_and_choices(tab)
+    tab.press(arrow.name)
+    after = mouth_and_choices(tab)
+    expect (after.0 != before.0) != (after.1 != before.1)
+  }
 }
 
 test "pressing the harmonica takes the arrows back from the panels" {

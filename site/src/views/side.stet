@@ -13,8 +13,8 @@ pub view Side() {
       aria-label="Panels"
       items={Panel.all}
       selected={practice.panel}
-      // Here the arrows choose a panel, so they mustn't move the mouth too.
-      on.keydown={if event.key.starts_with("Arrow") { event.stop_propagation() }}
+      // Here these arrows choose a panel, so they mustn't move the mouth too.
+      on.keydown={if event.key is "ArrowLeft" | "ArrowRight" { event.stop_propagation() }}
       on.select={practice.open(value)}
     >
       view label(panel) { {panel.title} }

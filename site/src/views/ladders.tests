@@ -83,6 +83,17 @@ test "pressing the harmonica itself breathes as the player last did" {
   expect lit_rungs(tab) == ["blow C4", "blow E4", "blow G4"]
 }
 
+test "pressing the harmonica blows after a blow that had a short draw in the middle" {
+  tab = open_tab("/")
+  tab.key_down("f")
+  tab.press("d")
+  expect sounding(tab) == "blow 4"
+  tab.key_up("f")
+  point(tab, 4.0)
+  tab.pointer_down()
+  expect sounding(tab) == "blow 4"
+}
+
 test "S bends the higher reed by a semitone, and leaves the lower one alone" {
   tab = open_tab("/")
   tab.key_down("s")

@@ -1,9 +1,10 @@
+import random
 import test_tabs { BrowserTab, css, open_tab }
 import ../plain
 import ../sound/speakers { Speakers }
 import ../helpers {
-  Listener, along, every_pair_of_reeds, ladder, lit_rungs, open_bench, point, rung, set_tuning,
-  sounding, surface, three_wide,
+  Listener, along, every_pair_of_reeds, ladder, lit_rungs, on_the_holes, open_bench, point, rung,
+  set_tuning, sounding, surface, three_wide,
 }
 
 with test_tabs, Speakers = Listener {}
@@ -92,6 +93,31 @@ test "pressing the harmonica blows after a blow that had a short draw in the mid
   point(tab, 4.0)
   tab.pointer_down()
   expect sounding(tab) == "blow 4"
+}
+
+test "however keys and presses overlap, the harmonica itself breathes as was last heard" {
+  set_time_limit(120s)
+  var rng = random.new(each(0..4)), down = List<Text>(), last_heard: Text = "draw 4"
+  tab = open_tab("/")
+  for _ in 0..40 {
+    what = ["d", "f", "pointer"][rng.below(3)]
+    if down.has(what) {
+      down.retain(other => other != what)
+      if what == "pointer" { tab.pointer_up() } else { tab.key_up(what) }
+    } else if what == "pointer" {
+      y = [on_the_holes, on_the_holes, rung(0.0), rung(2.0)][rng.below(4)]
+      point(tab, 4.0, y: y)
+      tab.pointer_down()
+      if y == on_the_holes { expect sounding(tab) == last_heard }
+      down.push(what)
+    } else {
+      tab.key_down(what)
+      down.push(what)
+    }
+
+    expect sounding(tab).is_empty() == down.is_empty()
+    if not down.is_empty() { last_heard = sounding(tab) }
+  }
 }
 
 test "S bends the higher reed by a semitone, and leaves the lower one alone" {

@@ -46,10 +46,7 @@ pub live heard = @tones.filter_map(tone => notes.heard_as(tone.pitch))
 
 pub fn is_holding(control: Control) -> Bool { @held.has(control) }
 
-pub fn hold(control: Control, holder: Holder) {
-  @held.press(control, holder)
-  @last_breath = @held.breath() else @last_breath
-}
+pub fn hold(control: Control, holder: Holder) { @held.press(control, holder) }
 
 pub fn release(control: Control, holder: Holder) { @held.release(control, holder) }
 
@@ -74,8 +71,14 @@ pub fn point(event: PointerEvent) {
 pub fn put_down(event: PointerEvent) {
   if event.button != 0 { return }
   @stance = Pose.at(workbench.tuned, event.x / event.width, height_of(event))
-  @last_breath = @stance.breath_at(workbench.tuned, height_of(event)) else @last_breath
-  @press = Press { pointer: event.id, breath: @last_breath }
+  breath = @stance.breath_at(workbench.tuned, height_of(event)) else @last_breath
+  @press = Press { pointer: event.id, breath }
+}
+
+task remember_breath {
+  restart on @effort
+
+  @last_breath = @effort else @last_breath
 }
 
 pub fn lift(event: PointerEvent) {

@@ -101,3 +101,13 @@ test "leaving the tab lets go of every key" {
   tab.show()
   expect sounding(tab) == ""
 }
+
+test "a key that's let go while the list of tunings is open doesn't drone on" {
+  tab = open_bench()
+  _ = tab.bounding_box("Tuning")  // This takes the test to Chromium, where the list really opens.
+  tab.key_down("d")
+  tab.click("Tuning")
+  tab.key_up("d")
+  tab.press("escape")
+  expect sounding(tab) == ""
+}

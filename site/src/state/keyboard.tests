@@ -111,3 +111,33 @@ test "a key that's let go while the list of tunings is open doesn't drone on" {
   tab.press("escape")
   expect sounding(tab) == ""
 }
+
+// A list or a menu that's open keeps a key's release from the page.
+test "nothing is held once any list has been opened, in any way" {
+  set_time_limit(120s)
+  opener = each("click", "space", "enter", "f4", "down", "alt+down")
+  tab = open_bench()
+  lists = ["Blues key", "Tuning"]
+  expect tab.count(css("select")) == lists.size
+  for list in lists {
+    tab.focus(list)
+    for key in ["a", "s", "d"] { tab.key_down(key) }
+    expect tab.count(css(".pad[aria-pressed=true]")) == 3
+    if opener == "click" { tab.click(list) } else { tab.press(opener) }
+    expect tab.count(css(".pad[aria-pressed=true]")) == 0 and sounding(tab) == ""
+    for key in ["a", "s", "d"] { tab.key_up(key) }
+    tab.press("escape")
+  }
+}
+
+test "a right click lets go of a key, except on the instrument, where it opens no menu" {
+  tab = open_tab("/")
+  tab.key_down("d")
+  for target in [css(".lips"), "Cup"] {
+    tab.right_click(target)
+    expect sounding(tab) == "draw 4"
+  }
+
+  tab.right_click(css("h1"))
+  expect sounding(tab) == ""
+}

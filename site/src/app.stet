@@ -4,6 +4,7 @@ import widgets/tooltips
 import ./scene/compartment { Compartment }
 import ./sound/speakers { Speakers, WebAudio }
 import ./state/keyboard
+import ./state/player
 import ./state/speaker
 import ./views/instrument { Instrument }
 import ./views/masthead { Masthead }
@@ -17,6 +18,7 @@ view Page() {
     class="dark"
     on.keydown={keyboard.press(event)}
     on.keyup={keyboard.release(event)}
+    on.contextmenu={player.let_go()}
     on.pointerdown={speaker.wake()}
     // A finger doesn't count as permission for sound until it's lifted.
     on.pointerup={speaker.wake()}

@@ -17,6 +17,9 @@ var listener = shortcuts.Listener()
 pub fn press(event: KeyEvent) {
   // A Mac doesn't report a key that's let go while Command is down.
   if event.meta { player.let_go() }
+
+  // Nor does an open list, and the keys that open one differ from system to system.
+  if event.in_text_field and Control.for_key(event.code) is none { player.let_go() }
   if event.ctrl or event.meta or event.alt { return }
 
   if Control.for_key(event.code) is some(control) {

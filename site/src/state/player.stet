@@ -52,6 +52,7 @@ pub fn release(control: Control, holder: Holder) { @held.release(control, holder
 
 pub fn move(arrow: Arrow) { @stance = @stance.moved(workbench.tuned, arrow) }
 
+// Call this whenever a key's release may not be reported, as when a list or a menu opens.
 pub fn let_go() {
   @held = Held()
   @press = none

@@ -13,7 +13,12 @@ pub view BluesNotes() {
     <header>
       <label>
         "Blues in"
-        <select aria-label="Blues key" value={workbench.root} on.change={workbench.set_root(value)}>
+        <select
+          aria-label="Blues key"
+          value={workbench.root}
+          on.pointerdown={player.let_go()}
+          on.change={workbench.set_root(value)}
+        >
           for root in 0..12 { <option value={root}>{notes.letter(root)}</option> }
         </select>
       </label>

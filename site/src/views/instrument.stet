@@ -15,7 +15,7 @@ pub view Instrument() {
     on.pointerup={player.lift(event)}
     on.pointercancel={player.lift(event)}
     on.pointerleave={player.leave(event)}
-    on.contextmenu.prevent={}
+    on.contextmenu={keep_menu_shut(event)}
   >
     <Harmonica/>
     <Ladders/>
@@ -40,9 +40,15 @@ view Pad(control: Control) {
     on.pointermove={}
     on.pointerup={player.release(control, :pointer(event.id))}
     on.pointercancel={player.release(control, :pointer(event.id))}
-    on.contextmenu.prevent={}
+    on.contextmenu={keep_menu_shut(event)}
   >
     <kbd>{control.letter}</kbd>
     <span><strong>{control.label}</strong><small>{control.hint}</small></span>
   </button>
+}
+
+// A finger that's held down asks for a menu, and the page lets go of its notes if it hears of one.
+fn keep_menu_shut(event: PointerEvent) {
+  event.prevent_default()
+  event.stop_propagation()
 }

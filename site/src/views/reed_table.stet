@@ -16,6 +16,7 @@ pub view TuningPicker() {
     <select
       aria-label="Tuning"
       value={workbench.tuning}
+      on.pointerdown={player.let_go()}
       on.change={if value is some(tuning) { workbench.choose(tuning) }}
     >
       if workbench.tuning is none { <option value="">"Your own"</option> }

@@ -33,6 +33,19 @@ test "a reed that's tuned past its partner takes over the bends, and stops at it
   expect tab.is_disabled("Raise blow 5") and tab.is_enabled("Lower blow 5")
 }
 
+test "three clicks in one place retune one reed, though the list of blues notes grows" {
+  tab = open_bench()
+  for _ in 0..2 { tab.click("Lower blow 1") }
+  tab.hover("Raise blow 10")
+  _ = tab.bounding_box("Raise blow 10")  // This takes the test to Chromium, which has a layout.
+  for _ in 0..3 {
+    tab.pointer_down()
+    tab.pointer_up()
+  }
+
+  expect tab.texts(css(".retuned")) == ["B♭3", "E♭7"]
+}
+
 test "a retuned reed is sounded briefly, unless the player takes a breath of their own" {
   tab = open_bench()
   tab.click("Lower draw 7")

@@ -1,7 +1,9 @@
 import json
 import random
 import test_tabs { BrowserTab, css, open_blank_tab, wait }
-import ../helpers { Listener, open_bench, ladder, lit_rungs, sounding }
+import ../helpers {
+  Listener, every_pair_of_reeds, ladder, lit_rungs, open_bench, set_tuning, sounding,
+}
 import ../rules/harp { Harp }
 import ../sound/speakers { Speakers }
 
@@ -44,6 +46,32 @@ test "three clicks in one place retune one reed, though the list of blues notes 
   }
 
   expect tab.texts(css(".retuned")) == ["B♭3", "E♭7"]
+}
+
+// The first has the longest ladders and the most notes, and the second loses the most.
+const widest = Harp {
+  blow: [-4, -4, -4, -4, -4, -4, 4, 4, 4, 4],
+  draw: [4, 4, 4, 4, 4, 4, -4, -4, -4, -4],
+}
+
+const in_unison = Harp { blow: [2, 3, 4, 2, 1, 2, -1, -2, -2, -3] }
+
+fn extreme_tunings() -> List<Harp> {
+  List.filled(12, widest) + List.filled(12, in_unison) + every_pair_of_reeds()[..12]
+}
+
+// A row can be moved only by the rows above it, which a click on it doesn't change.
+test "beside the chart, the first row of reeds is in the same place in any tuning and key" {
+  set_time_limit(120s)
+  tab = open_bench()
+  (width, height) = each((1280, 800), (1920, 1080))
+  tab.resize(width, height)
+  start = tab.bounding_box("Raise draw 1")
+  for i, tuned in extreme_tunings() {
+    set_tuning(tab, tuned)
+    tab.store(:local, "root", "{i % 12}")
+    expect tab.bounding_box("Raise draw 1") == start
+  }
 }
 
 test "a retuned reed is sounded briefly, unless the player takes a breath of their own" {

@@ -35,7 +35,7 @@ main {
   grid-template: "stage masthead" auto "stage side" 1fr / minmax(0, 1fr) 350px;
   gap: 6px 24px;
   max-width: 1480px;
-  margin: auto;
+  margin: max(0px, (100dvh - 880px) / 2) auto auto; /* It's centered, and stays put as it grows. */
   padding: 16px 20px;
   background: none;
   color: inherit;

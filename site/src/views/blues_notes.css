@@ -5,7 +5,9 @@ label { color: var(--blue); }
 select { width: 68px; }
 p { margin: 0; }
 
-ul { display: grid; grid-template-columns: repeat(7, 1fr); gap: 4px; margin: 0; padding: 0; list-style: none; }
+/* The table of reeds is under this, and mustn't move between one click and the next. There are 18
+   to 24 notes, which make three rows of eight, and two lines are kept for what has changed. */
+ul { display: grid; grid-template-columns: repeat(8, minmax(0, 1fr)); gap: 4px; margin: 0; padding: 0; list-style: none; }
 
 .tile {
   display: grid;
@@ -27,6 +29,6 @@ ul { display: grid; grid-template-columns: repeat(7, 1fr); gap: 4px; margin: 0; 
 .tile.gained { outline: 2px solid var(--blue); }
 .tile.sounding { background: var(--breath); color: var(--night); }
 
-.changes { color: var(--faint); font-size: 0.8rem; }
+.changes { min-height: 2lh; color: var(--faint); font-size: 0.8rem; }
 .gain { color: var(--blue); }
 .loss { color: var(--loss); }

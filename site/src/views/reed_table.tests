@@ -74,6 +74,14 @@ test "beside the chart, the first row of reeds is in the same place in any tunin
   }
 }
 
+test "a long list of bends isn't cut off at the table's edge" {
+  tab = open_bench()
+  for _ in 0..4 { tab.click("Lower blow 3") }
+  for _ in 0..2 { tab.click("Raise draw 3") }
+  (panel, bends) = (tab.bounding_box(css("aside")), tab.bounding_boxes(css(".bends"))[2])
+  expect bends.x + bends.width <= panel.x + panel.width
+}
+
 test "a retuned reed is sounded briefly, unless the player takes a breath of their own" {
   tab = open_bench()
   tab.click("Lower draw 7")

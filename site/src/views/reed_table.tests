@@ -4,6 +4,7 @@ import test_tabs { BrowserTab, css, open_blank_tab, wait }
 import ../helpers {
   Listener, every_pair_of_reeds, ladder, lit_rungs, open_bench, set_tuning, sounding,
 }
+import ../plain
 import ../rules/harp { Harp }
 import ../sound/speakers { Speakers }
 
@@ -80,6 +81,25 @@ test "a long list of bends isn't cut off at the table's edge" {
   for _ in 0..2 { tab.click("Raise draw 3") }
   (panel, bends) = (tab.bounding_box(css("aside")), tab.bounding_boxes(css(".bends"))[2])
   expect bends.x + bends.width <= panel.x + panel.width
+}
+
+test "the table shows all of each hole's bends, on a laptop and on a phone" {
+  set_time_limit(120s)
+  tab = open_blank_tab()
+  width = each(1280, 360)
+  if width == 360 { tab.add_touch_screen() }
+  tab.visit("/")
+  tab.resize(width, 800)
+  tab.click("Retune")
+  for tuned in [widest] + every_pair_of_reeds()[..9] {
+    set_tuning(tab, tuned)
+    expect not tab.overflows_horizontally(css(".reeds"))
+    for i, shown in tab.texts(css(".bends")) {
+      bends = plain.ladder(tuned, i + 1).filter_map(rung => rung.strip_prefix("bend "))
+      letters = bends.map(name => name[..name.size - 1]).join(" ")
+      expect shown == (if bends.is_empty() { "none" } else { letters })
+    }
+  }
 }
 
 test "a retuned reed is sounded briefly, unless the player takes a breath of their own" {

@@ -1,6 +1,7 @@
 .reeds { margin: 0; padding: 0; border: 0; background: none; }
 .reeds :global(:is(th, td)) { height: auto; padding: 2px 4px; border-color: var(--line); background: none; vertical-align: baseline; }
 .reeds :global(:is(th, td):not(:last-child)) { width: 1%; text-align: center; }
+.reeds :global(td.wrap) { min-width: 0; }
 
 .stepper { display: inline-flex; align-items: center; color: var(--breath); vertical-align: middle; }
 .stepper b { width: 38px; border-radius: 4px; font-weight: 400; text-align: center; }

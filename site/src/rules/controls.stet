@@ -29,11 +29,20 @@ data Hold { control: Control, holder: Holder }
 // The holds are in the order in which they began.
 pub type Held { holds: List<Hold> = [] }
 
-pub fn Held.new() -> Held { Held {} }
+pub fn Held.new() -> Held {
+  claim result.holds.is_empty()
+
+  Held {}
+}
 
 pub fn Held.press(edit self, control: Control, holder: Holder) {
   spec hold_is_new = not old @holds.has(Hold { control, holder })
   claim @has(control)
+
+  // It adds that hold and no other, so its release ends it, and whatever else is down stays down.
+  claim every other: Hold {
+    @holds.has(other) == (old @holds.has(other) or other == Hold { control, holder })
+  }
 
   // The later breath wins, but a key that repeats doesn't count as later.
   claim if hold_is_new and control == :blow { @breath() == Breath.blow }

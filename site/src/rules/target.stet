@@ -20,6 +20,16 @@ pub fn Target.is_met_by(self, harp: Harp, playing: Playing) -> Bool {
         and (harp.hole(playing.lips.first).pitch(breath, playing.pull) - note * 100).abs() <= 30)
   }
 
+  // A chord has to sound each of its holes and no other, with its breath and the hands it asks for.
+  spec tones = playing.tones(harp)
+  claim if self is :chord(lips, breath, is_cupped) {
+    result
+      == (is_cupped != not playing.is_cupped and every number in 1..=10 {
+        tones.any(tone => tone.hole == number and tone.breath == breath)
+          == (lips.first <= number <= lips.last)
+      })
+  }
+
   match self {
     :note(note) => playing.tones(harp) is [tone] and notes.heard_as(tone.pitch) == note
     :chord(lips, breath, is_cupped) => playing.lips == lips

@@ -54,9 +54,11 @@ The controls:
   stays at the end that a drag has passed. Each band of the cover adds a hole (`Pose.at`).
 - Pressing the middle half of a rung plays its note, alone and in tune (`pressing_a_rung_plays_it`).
 - ← and → move the mouth by one hole, as far as the ends. ↑ and ↓ widen or narrow it by one hole, or
-  take the bend to the next rung (`Pose.moved`).
-- The keys and pads give a breath exactly while Blow or Draw is held, and a new press of either one
-  wins (`Held`). Breathing by pressing the harmonica itself is only tested.
+  take the bend to the next rung of that hole's ladder (`Pose.moved`). On the higher reed, each press
+  changes the pitch if it has room to move (`arrows_are_heard_to_bend`).
+- The keys and pads ask for a breath exactly while Blow or Draw is held, and a new press of either
+  one wins (`Held`). That the page hears each press and release is only tested, and so is breathing
+  by pressing the harmonica itself.
 - The lungs last eight seconds either way from rest, and come back within two (`lungs`).
 
 Retuning and the lessons:
@@ -67,8 +69,10 @@ Retuning and the lessons:
   has none can't be played at all (`blues.survey`).
 - A blues note is gained exactly when it's in reach and wasn't at the factory, and lost exactly when
   it's the other way round.
-- A lesson accepts a note exactly when it's played alone and within 30 cents, and it accepts the way
-  of playing that it shows (`Target`). Which chords it refuses is only tested.
+- A lesson accepts a note exactly when it's played alone and within 30 cents. It accepts a chord
+  exactly when just its holes sound, with its breath and the hands that it asks for. It accepts the
+  way of playing that it finds for each (`Target`). Putting that way into words and ringing it on the
+  chart are only tested.
 
 ### Only tested
 
@@ -86,7 +90,7 @@ functions.
 - **The page.** Tests play it by pointer, keys and touch, and check that the holes, bands and rungs
   are drawn where the proofs take them to be. They read back the chart for every way to tune each
   hole, and the readout, the blues notes, the lessons and what's saved. Its timers, for the lungs and
-  the lessons, are only tested too.
+  the lessons, are only tested too, and so is Undo.
 - **The notes** of the factory's tuning, the named tunings and the riffs.
 
 A saved tuning is checked when it's loaded, and one that's out of range gives way to the factory's.
@@ -95,13 +99,22 @@ A saved tuning is checked when it's loaded, and one that's out of range gives wa
 
 - The harmonica is in C, in Richter tuning. A reed can be moved four semitones either way, even past
   its partner, and then the other breath does the bending. There are no overblows.
-- The mouth covers one to four holes. If both breath keys are down, the later one wins.
+- The mouth covers one to four holes. If both breath keys are down, the later one wins. A second
+  finger on the harmonica takes the mouth over, and the first doesn't get its note back.
+- The four keys go by their place on the keyboard, and are labeled as on a QWERTY one.
+- While a list has the focus, the arrows are its own, and so are ← and → on the panels' tabs.
+- Opening a list or the browser's menu lets go of every key and pad, since the page wouldn't hear a
+  release. So does pressing any key but the four while a list has the focus.
+- The pitch slides from one rung to the next, so a press on a rung's outer two pixels is between
+  notes.
 - A reed that the mouth leaves dies away in 18 ms, and the compartment has a short echo. A new breath
   waits for the old one's reeds to stop.
 - Cupped hands close less tightly on a high note, so that it's muffled and still plainly heard. A
   chord goes by its highest note.
 - The lungs last eight seconds either way from rest, and come back within two.
-- A pitch counts as a note within 30 cents. Lessons don't mind rhythm or wrong notes.
+- A pitch counts as a note within 30 cents. Lessons don't mind rhythm, wrong notes or a bent chord.
+- A tuning of your own that's replaced, by a named one or by Undo, can be had back for ten seconds.
+  **Ride another night** forgets the lessons at once, with no Undo.
 - The blues notes are counted from C4 to C7, along with any beyond that a retuned reed reaches.
 
 ## The code
@@ -116,5 +129,5 @@ The page uses Stet's look, data table, tabs, toasts, tooltips, shortcuts and ico
   The table of reeds does use it.
 - widgets/shortcuts for the four held keys, since it doesn't report a key's release. The arrows do
   use it.
-- widgets/dialog and extra/undo. Help is a panel, so that you can play while you read it, and the
-  one change that could lose a tuning has an Undo in its toast.
+- widgets/dialog and extra/undo. Help is a panel, so that you can play while you read it, and a
+  change that could lose a tuning has an Undo in its toast.

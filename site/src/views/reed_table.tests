@@ -1,6 +1,6 @@
 import json
 import random
-import test_tabs { BrowserTab, css, open_blank_tab, wait }
+import test_tabs { BoundingBox, BrowserTab, css, open_blank_tab, wait }
 import ../helpers {
   Listener, every_pair_of_reeds, ladder, lit_rungs, open_bench, set_tuning, sounding,
 }
@@ -47,6 +47,51 @@ test "three clicks in one place retune one reed, though the list of blues notes 
   }
 
   expect tab.texts(css(".retuned")) == ["B♭3", "E♭7"]
+}
+
+fn open_bench_by_touch(width: Int, height: Int) -> BrowserTab {
+  tab = open_blank_tab()
+  tab.add_touch_screen()
+  tab.visit("/")
+  tab.resize(width, height)
+  tab.tap("Retune")
+  tab
+}
+
+// Scrolls the page by that many pixels, or as far as it goes.
+fn scroll(tab: BrowserTab, pixels: F64) {
+  tab.scroll_by(css("html"), 0.0, pixels)
+  wait(500ms)
+}
+
+// Taps a place in the window, whatever has come to be there.
+fn tap_spot(tab: BrowserTab, spot: BoundingBox) {
+  top = tab.bounding_box(css("html")).y
+  tab.finger_down(css("html"), spot.x + spot.width / 2.0, spot.y + spot.height / 2.0 - top)
+  tab.finger_up()
+  wait(1s)  // The page would take a quicker tap on another button for a double tap, and ignore it.
+}
+
+test "five taps on one spot retune one reed, though the chart above it grows" {
+  set_time_limit(120s)
+  (width, height) = each((390, 844), (768, 1024))
+  tab = open_bench_by_touch(width, height)
+  start = tab.bounding_box("Raise draw 3")
+
+  // The page is scrolled just far enough, or to its foot, which takes a phone's chart out of sight.
+  scroll(tab, each(start.y + start.height - F64(height), 2000.0))
+  (raise, lower) = (tab.bounding_box("Raise draw 3"), tab.bounding_box("Lower blow 3"))
+  for _ in 0..5 { tap_spot(tab, raise) }
+  expect tab.texts(css(".retuned")) == ["E♭5"]
+  for _ in 0..5 { tap_spot(tab, lower) }
+  expect tab.texts(css(".retuned")) == ["E♭4", "E♭5"] and ladder(tab, 3).size == 13
+  expect (tab.bounding_box("Raise draw 3"), tab.bounding_box("Lower blow 3")) == (raise, lower)
+  for name in ladder(tab, 3) {
+    tab.hover(css("ol[aria-label='Hole 3'] li", text: name))
+    tab.pointer_down()
+    expect lit_rungs(tab) == [name]
+    tab.pointer_up()
+  }
 }
 
 // The first has the longest ladders and the most notes, and the second loses the most.

@@ -94,7 +94,8 @@ test "five taps on one spot retune one reed, though the chart above it grows" {
   }
 }
 
-// The first has the longest ladders and the most notes, and the second loses the most.
+// The first has the longest ladders and the most notes, and the second the shortest ladders. In the
+// key of E flat, the third has the longest list of gains and losses that a search could find.
 const widest = Harp {
   blow: [-4, -4, -4, -4, -4, -4, 4, 4, 4, 4],
   draw: [4, 4, 4, 4, 4, 4, -4, -4, -4, -4],
@@ -102,21 +103,46 @@ const widest = Harp {
 
 const in_unison = Harp { blow: [2, 3, 4, 2, 1, 2, -1, -2, -2, -3] }
 
-fn extreme_tunings() -> List<Harp> {
-  List.filled(12, widest) + List.filled(12, in_unison) + every_pair_of_reeds()[..12]
+const most_changed = Harp {
+  blow: [-4, -1, 0, 2, -1, 3, -2, -2, 1, 4],
+  draw: [-2, -2, -4, 4, 1, 3, 2, -3, 2, 2],
 }
 
-// A row can be moved only by the rows above it, which a click on it doesn't change.
-test "beside the chart, the first row of reeds is in the same place in any tuning and key" {
-  set_time_limit(120s)
-  tab = open_bench()
-  (width, height) = each((1280, 800), (1920, 1080))
+fn extreme_tunings() -> List<Harp> {
+  [widest, in_unison, most_changed].flat_map(tuned => List.filled(12, tuned))
+    + every_pair_of_reeds()[..12]
+    + Tuning.all.map(tuning => tuning.harp())
+}
+
+// A browser moves a page that's scrolled, if it gets shorter or if what's at the top of the window
+// moves. So this tries each layout at its head, part of the way down its chart, and at its foot.
+test "in every layout, all of the table's buttons are in the same place in any tuning and key" {
+  set_time_limit(240s)
+  (width, height, has_touch) = each(
+    (320, 568, true),
+    (390, 844, true),
+    (844, 390, true),
+    (768, 1024, true),
+    (1024, 768, true),
+    (360, 800, false),
+    (1280, 800, false),
+    (1920, 1080, false),
+  )
+
+  tab = if has_touch { open_bench_by_touch(width, height) } else { open_bench() }
   tab.resize(width, height)
-  start = tab.bounding_box("Raise draw 1")
-  for i, tuned in extreme_tunings() {
-    set_tuning(tab, tuned)
-    tab.store(:local, "root", "{i % 12}")
-    expect tab.bounding_box("Raise draw 1") == start
+  for pixels in [0.0, 500.0, 2000.0] {
+    set_tuning(tab, widest)
+    scroll(tab, pixels)
+    start = tab.bounding_boxes(css(".stepper button"))
+    expect start.size == 40
+    for i, tuned in extreme_tunings() {
+      // Every key is tried at the head of the page, and after that a few will do.
+      if pixels > 0.0 and i % 4 != 3 { continue }
+      set_tuning(tab, tuned)
+      tab.store(:local, "root", "{i % 12}")
+      expect tab.bounding_boxes(css(".stepper button")) == start
+    }
   }
 }
 

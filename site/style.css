@@ -26,7 +26,8 @@
 
 :root, body { background: var(--night); color: var(--ink); }
 
-body { display: grid; min-height: 100dvh; }
+/* A browser would otherwise scroll to follow a rung or a pad that retuning has moved. */
+body { display: grid; min-height: 100dvh; overflow-anchor: none; }
 
 main {
   width: 100%;
@@ -55,9 +56,10 @@ main {
 
 aside { grid-area: side; }
 
-/* The chart stays in sight while the player scrolls down the reeds. */
+/* The chart stays in sight while the player scrolls down the reeds. Its spare height is kept under
+   it, since a page that got shorter would scroll by itself. */
 @media (min-width: 981px) {
-  .stage { position: sticky; top: 16px; align-self: start; }
+  .stage { position: sticky; top: 16px; align-self: start; padding-bottom: var(--spare-height); }
 }
 
 @media (max-width: 980px) {

@@ -1,11 +1,14 @@
 // The page's frame.
 import widgets/toasts
 import widgets/tooltips
+import ./rules/pose
 import ./scene/compartment { Compartment }
 import ./sound/speakers { Speakers, WebAudio }
 import ./state/keyboard
 import ./state/player
+import ./state/practice
 import ./state/speaker
+import ./state/workbench
 import ./views/instrument { Instrument }
 import ./views/masthead { Masthead }
 import ./views/readout { Readout }
@@ -14,8 +17,12 @@ import ./views/side { Side }
 with Speakers = WebAudio {}
 
 view Page() {
+  // While the table of reeds shows, room is kept for the tallest chart, so that it never moves.
+  live spare_height = if practice.panel == :retune { pose.room_to_grow(workbench.tuned) } else { 0 }
+
   <main
     class="dark"
+    style.--spare-height="{@spare_height}px"
     on.keydown={keyboard.press(event)}
     on.keyup={keyboard.release(event)}
     on.contextmenu={player.let_go()}

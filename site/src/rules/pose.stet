@@ -21,7 +21,27 @@ pub const max_height = 10_000
 pub type Height = Int where -max_height <= it <= max_height
 
 // The rungs close up to keep a retuned chart in the same space, until they'd be too small to read.
-pub fn rung_height(harp: Harp) -> Int { (170 / chart.height(harp)).clamp(22, 34) }
+// Then the chart grows, as far as the 13 rungs that hole 3 can have.
+const usual_chart_height = 170
+const min_rung_height = 22
+const max_chart_height = 13 * min_rung_height
+
+pub fn rung_height(harp: Harp) -> Int {
+  (usual_chart_height / chart.height(harp)).clamp(min_rung_height, 34)
+}
+
+pub fn chart_height(harp: Harp) -> Int {
+  claim every hole in 1..=10 { chart.ladder(harp, hole).size * rung_height(harp) <= result }
+
+  max(usual_chart_height, chart.height(harp) * rung_height(harp))
+}
+
+// How much taller retuning could yet make the chart.
+pub fn room_to_grow(harp: Harp) -> Int {
+  claim result >= 0 and chart_height(harp) + result == max_chart_height
+
+  max_chart_height - chart_height(harp)
+}
 
 pub data Pose { place: Place = mouth.middle_of(4), width: Width = 1, pull: Pull = 0 }
 

@@ -4,9 +4,10 @@ header, label { display: flex; align-items: center; justify-content: space-betwe
 label { color: var(--blue); }
 select { width: 68px; }
 p { margin: 0; }
+.reach { line-height: 1.1; } /* If it wraps, it's still no taller than the list beside it. */
 
 /* The table of reeds is under this, and mustn't move between one click and the next. There are 18
-   to 24 notes, which make three rows of eight, and two lines are kept for what has changed. */
+   to 24 notes, which make three rows of eight, and three lines are kept for what has changed. */
 ul { display: grid; grid-template-columns: repeat(8, minmax(0, 1fr)); gap: 4px; margin: 0; padding: 0; list-style: none; }
 
 .tile {
@@ -29,6 +30,12 @@ ul { display: grid; grid-template-columns: repeat(8, minmax(0, 1fr)); gap: 4px; 
 .tile.gained { outline: 2px solid var(--blue); }
 .tile.sounding { background: var(--breath); color: var(--night); }
 
-.changes { min-height: 2lh; color: var(--faint); font-size: 0.8rem; }
+.changes { min-height: 3lh; color: var(--faint); font-size: 0.8rem; }
 .gain { color: var(--blue); }
 .loss { color: var(--loss); }
+
+/* In one column the chart is above this, and its spare height is kept here. Under the chart, it
+   would move the panels' tabs as Retune was pressed. */
+@media (max-width: 980px) {
+  section { padding-bottom: var(--spare-height); }
+}

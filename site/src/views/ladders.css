@@ -1,4 +1,4 @@
-.chart { position: relative; display: grid; grid-template-columns: repeat(10, minmax(0, 1fr)); min-height: 188px; }
+.chart { position: relative; display: grid; grid-template-columns: repeat(10, minmax(0, 1fr)); }
 
 /* It hangs in the gap under the chart, where no ladder can reach it. */
 .legend { position: absolute; right: 4px; bottom: -16px; margin: 0; color: var(--faint); font-size: 0.75rem; line-height: 16px; }

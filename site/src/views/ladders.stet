@@ -11,7 +11,11 @@ import ../state/workbench
 pub view Ladders() {
   live rung_height = pose.rung_height(workbench.tuned)
 
-  <div class="chart" style.padding-top="{pose.chart_gap}px">
+  <div
+    class="chart"
+    style.padding-top="{pose.chart_gap}px"
+    style.height="{pose.chart_gap + pose.chart_height(workbench.tuned)}px"
+  >
     for number in 1..=hole_count { <Ladder number={number} rung_height={@rung_height}/> }
     <p class="legend">"Blues notes in {notes.letter(workbench.root)}"</p>
   </div>

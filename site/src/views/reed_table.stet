@@ -41,7 +41,7 @@ pub view ReedTable() {
       match field {
         "blow" => <Stepper reed={Reed { hole: row.hole, breath: :blow }}/>
         "draw" => <Stepper reed={Reed { hole: row.hole, breath: :draw }}/>
-        "bends" => <span class="bends">{bends_of(row.hole)}</span>
+        "bends" => <div class="room"><span class="bends">{bends_of(row.hole)}</span></div>
         else => "{row.hole}"
       }
     }

@@ -157,15 +157,17 @@ test "a long list of bends isn't cut off at the table's edge" {
 test "the table shows all of each hole's bends, on a laptop and on a phone" {
   set_time_limit(120s)
   tab = open_blank_tab()
-  width = each(1280, 360)
-  if width == 360 { tab.add_touch_screen() }
+  (width, has_touch) = each((1280, false), (360, false), (360, true), (320, true))
+  if has_touch { tab.add_touch_screen() }
   tab.visit("/")
   tab.resize(width, 800)
   tab.click("Retune")
   for tuned in [widest] + every_pair_of_reeds()[..9] {
     set_tuning(tab, tuned)
     expect not tab.overflows_horizontally(css(".reeds"))
+    (rows, lists) = (tab.bounding_boxes(css("tbody tr")), tab.bounding_boxes(css(".bends")))
     for i, shown in tab.texts(css(".bends")) {
+      expect rows[i].y <= lists[i].y and lists[i].y + lists[i].height <= rows[i].y + rows[i].height
       bends = plain.ladder(tuned, i + 1).filter_map(rung => rung.strip_prefix("bend "))
       letters = bends.map(name => name[..name.size - 1]).join(" ")
       expect shown == (if bends.is_empty() { "none" } else { letters })

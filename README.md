@@ -95,26 +95,41 @@ functions.
 
 A saved tuning is checked when it's loaded, and one that's out of range gives way to the factory's.
 
+## What the owner has settled
+
+- **Retuning a reed leaves the table's buttons where they are,** in every layout. For that, the
+  Retune panel keeps room for the tallest chart.
+- **"Your own" is the latest tuning that was none of the named ones.** Once there is one, it stays in
+  the Tuning list and is kept between visits. Choosing from the list loses nothing, and retuning a
+  reed while "Your own" is in use just changes it.
+- **It's never replaced by another without an Undo,** even with two tabs open. That can happen when a
+  named tuning is retuned, or by an Undo. The toast lasts ten seconds, and puts the earlier one back
+  in use.
+- **Ride another night** has an Undo for ten seconds, which brings back all the lessons learned.
+- **A press anywhere on a rung plays its note in tune,** until the pointer has gone more than 4
+  pixels from where it went down. From then on the pitch slides from one rung to the next, as it does
+  for a pointer that isn't pressed.
+- **The finger that came down last has the mouth.** When it lifts, the latest one that's still down
+  takes over, where it is now and with the breath that it began with. Whatever lets go of the keys
+  lets go of all the fingers too.
+- A reed that the mouth leaves dies away in 18 ms, and the compartment has a short echo. Neither
+  counts as a hole sounding.
+- Lessons accept a bent chord.
+- The four keys go by their place on the keyboard, and are labeled as on a QWERTY one.
+
 ## What the brief left open
 
 - The harmonica is in C, in Richter tuning. A reed can be moved four semitones either way, even past
   its partner, and then the other breath does the bending. There are no overblows.
-- The mouth covers one to four holes. If both breath keys are down, the later one wins. A second
-  finger on the harmonica takes the mouth over, and the first doesn't get its note back.
-- The four keys go by their place on the keyboard, and are labeled as on a QWERTY one.
+- The mouth covers one to four holes. If both breath keys are down, the later one wins.
 - While a list has the focus, the arrows are its own, and so are ← and → on the panels' tabs.
-- Opening a list or the browser's menu lets go of every key and pad, since the page wouldn't hear a
-  release. So does pressing any key but the four while a list has the focus.
-- The pitch slides from one rung to the next, so a press on a rung's outer two pixels is between
-  notes.
-- A reed that the mouth leaves dies away in 18 ms, and the compartment has a short echo. A new breath
-  waits for the old one's reeds to stop.
+- Opening a list or the browser's menu lets go of every key, pad and finger, since the page wouldn't
+  hear a release. So does pressing any key but the four while a list has the focus.
+- A new breath waits for the old one's reeds to stop.
 - Cupped hands close less tightly on a high note, so that it's muffled and still plainly heard. A
   chord goes by its highest note.
 - The lungs last eight seconds either way from rest, and come back within two.
-- A pitch counts as a note within 30 cents. Lessons don't mind rhythm, wrong notes or a bent chord.
-- A tuning of your own that's replaced, by a named one or by Undo, can be had back for ten seconds.
-  **Ride another night** forgets the lessons at once, with no Undo.
+- A pitch counts as a note within 30 cents. Lessons don't mind rhythm or wrong notes.
 - The blues notes are counted from C4 to C7, along with any beyond that a retuned reed reaches.
 
 ## The code

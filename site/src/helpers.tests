@@ -75,3 +75,8 @@ pub fn ladder(tab: BrowserTab, hole: Int) -> List<Text> {
 }
 
 pub fn lit_rungs(tab: BrowserTab) -> List<Text> { tab.texts(css(".rung.sounding")) }
+
+// A hole's line in the table of reeds, as in "G4, B4, B♭ A A♭".
+pub fn row(tab: BrowserTab, hole: Int) -> Text {
+  tab.texts(css(".reeds tbody tr:nth-child({hole}) :is(b, .bends)")).join(", ")
+}

@@ -2,34 +2,31 @@
 // visits.
 import storage
 import widgets/toasts
+import ../rules/bench { Bench, Change }
 import ../rules/blues { Root }
-import ../rules/harp { Harp, Reed, Shift }
+import ../rules/harp { Harp }
 import ../rules/tunings { Tuning }
 
-live saved = storage.slot("harp", Harp {})
+live saved = storage.slot("harp", Bench())
 live saved_root = storage.slot("root", blues.cross_harp)
 
-pub live tuned = @saved.value
+pub live tuned = @saved.value.tuned()
+pub live has_own = @saved.value.own() is not none
 pub live tuning = Tuning.of(@tuned)
 pub live root = @saved_root.value
 
 pub fn set_root(root: Root) { @saved_root.set(root) }
 
-pub fn retune(reed: Reed, semitones: Shift) { @saved.change(it => it.retune(reed, semitones)) }
-
-// A tuning of the player's own isn't in the list, so they get a chance to have it back. That goes
-// for one that an Undo replaces, too.
-pub action choose(tuning: Tuning) {
+// A change that replaces the player's own tuning offers an Undo, which is itself such a change.
+pub action make(change: Change) {
   overlap if running
 
-  var wanted = tuning.harp()
-  loop {
-    before = swap_in(wanted)
-    if before == wanted or Tuning.of(before) is not none { return }
+  var next = change
+  while save(next) is some(replaced) {
     if not await toasts.show_with_button("Your own tuning was replaced.", "Undo") { return }
-    wanted = before
+    next = :restore(replaced)
   }
 }
 
-// Gives the newest saved tuning, which may be another tab's that this one hasn't heard of.
-fn swap_in(wanted: Harp) -> Harp { @saved.change(it => replace(edit it, copy wanted)) }
+// This changes the newest saved tuning, which may be another tab's that this one hasn't heard of.
+fn save(change: Change) -> Harp? { @saved.change(it => it.apply(change)) }

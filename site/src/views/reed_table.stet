@@ -17,9 +17,9 @@ pub view TuningPicker() {
       aria-label="Tuning"
       value={workbench.tuning}
       on.pointerdown={player.let_go()}
-      on.change={if value is some(tuning) { workbench.choose(tuning) }}
+      on.change={workbench.make(:choose(value))}
     >
-      if workbench.tuning is none { <option value="">"Your own"</option> }
+      if workbench.has_own { <option value="">"Your own"</option> }
       for tuning in Tuning.all { <option value={tuning.name}>{tuning.title}</option> }
     </select>
     <small>{workbench.tuning?.about else "Choose Richter to put every reed back."}</small>
@@ -67,7 +67,7 @@ view Step(reed: Reed, semitones: Shift) {
     aria-label="{if semitones < 0 { "Lower" } else { "Raise" }} {reed.breath.name} {reed.hole}"
     disabled={not workbench.tuned.can_retune(reed, semitones)}
     on.click={
-      workbench.retune(reed, semitones)
+      workbench.make(:retune(reed, semitones))
       player.try_out(reed)
     }
   >

@@ -1,18 +1,12 @@
-import json
-import random
 import test_tabs { BoundingBox, BrowserTab, css, open_blank_tab, wait }
 import ../helpers {
-  Listener, every_pair_of_reeds, ladder, lit_rungs, open_bench, set_tuning, sounding,
+  Listener, every_pair_of_reeds, ladder, lit_rungs, open_bench, row, set_tuning, sounding,
 }
 import ../plain
 import ../rules/harp { Harp }
 import ../sound/speakers { Speakers }
 
 with test_tabs, Speakers = Listener {}
-
-fn row(tab: BrowserTab, hole: Int) -> Text {
-  tab.texts(css(".reeds tbody tr:nth-child({hole}) :is(b, .bends)")).join(", ")
-}
 
 test "widening a hole's gap adds a bend that can be played, and is kept after a reload" {
   tab = open_bench()
@@ -200,78 +194,6 @@ test "a named tuning retunes the reeds, and is recognized when it's reached by h
   expect tab.value("Tuning") == ""
   tab.click("Lower blow 3")
   expect tab.value("Tuning") == "richter"
-}
-
-test "a tuning of one's own can be had back after it's replaced" {
-  tab = open_bench()
-  tab.click("Lower blow 1")
-  tab.type("Tuning", "Country")
-  expect row(tab, 1) == "C4, D4, D♭" and row(tab, 5) == "E5, F♯5, F"
-  tab.click("Undo")
-  expect row(tab, 1) == "B3, D4, D♭ C" and row(tab, 5) == "E5, F5, none"
-}
-
-test "reeds that are retuned before an Undo can be had back too" {
-  tab = open_bench()
-  tab.click("Lower blow 1")
-  tab.type("Tuning", "Country")
-  tab.click("Raise draw 9")
-  tab.click("Undo")
-  expect row(tab, 1) == "B3, D4, D♭ C" and row(tab, 9) == "G6, F6, F♯"
-  expect tab.is_visible("Undo")
-  tab.click("Undo")
-  expect row(tab, 1) == "C4, D4, D♭" and row(tab, 9) == "G6, F♯6, none"
-}
-
-test "a tuning that this tab hadn't heard of can be had back after it's replaced" {
-  tab = open_bench()
-  tab.store(:local, "harp", `{"blow":[-1,0,0,0,0,0,0,0,0,0]}`, is_heard: false)
-  tab.type("Tuning", "Country")
-  expect tab.is_visible("Undo")
-  tab.click("Undo")
-  expect row(tab, 1) == "B3, D4, D♭ C"
-}
-
-fn saved_tuning(tab: BrowserTab) -> Harp {
-  json.try_decode<Harp>(tab.stored(:local, "harp") else "\{}") else panic("it can't be read")
-}
-
-test "whatever replaces a tuning of one's own, there's an Undo that brings it back" {
-  set_time_limit(120s)
-  var rng = random.new(each(0..6))
-  tab = open_bench()
-
-  // The tunings that the player has made and hasn't got any more. Like the toasts, the newest is
-  // first.
-  var replaced = List<Harp>()
-  for _ in 0..14 {
-    before = saved_tuning(tab)
-    var wanted = Tuning.all[rng.below(Tuning.all.size)].harp()
-    match rng.below(5) {
-      0 => {
-        tab.click("Raise draw {rng.below(4) + 1}")
-        continue
-      }
-      1 => {
-        wanted.blow[0] = rng.below(4) + 1
-        tab.store(:local, "harp", json.encode(wanted), is_heard: rng.below(2) == 0)
-        continue
-      }
-      2 | 3 if not replaced.is_empty() => {
-        i = rng.below(replaced.size)
-        wanted = replaced.remove(i)
-        tab.click(css(".toast:nth-child({i + 1}) button", text: "Undo"))
-      }
-      else => {
-        tuning = Tuning.of(wanted) else panic("it's a named tuning")
-        if tab.value("Tuning") == tuning.name { continue }
-        tab.type("Tuning", tuning.title)
-      }
-    }
-
-    if Tuning.of(before) is none and before != wanted { replaced.insert(0, before) }
-    expect saved_tuning(tab) == wanted and tab.count(css(".toast")) == replaced.size
-  }
 }
 
 test "two tabs retune the same harmonica" {

@@ -56,6 +56,9 @@ main {
 
 aside { grid-area: side; }
 
+/* A toast goes in the picture's corner, since over the table of reeds it would take the next tap. */
+.toasts { --toasts-inset: 24px calc(402px + max(0px, (100vw - 1480px) / 2)) auto auto; }
+
 /* The chart stays in sight while the player scrolls down the reeds. Its spare height is kept under
    it, since a page that got shorter would scroll by itself. */
 @media (min-width: 981px) {
@@ -66,6 +69,7 @@ aside { grid-area: side; }
   :root { --overhang: 6px; }
 
   main { grid-template: "masthead" auto "stage" auto "side" 1fr / minmax(0, 1fr); padding: 8px; }
+  .toasts { --toasts-inset: 8px 8px auto auto; }
 }
 
 /* The look's grays are changed to the night's blues. */

@@ -140,6 +140,22 @@ test "in every layout, all of the table's buttons are in the same place in any t
   }
 }
 
+// The tap that brings a toast up may be the first of several on one spot.
+test "an Undo's toast covers none of the table's buttons" {
+  set_time_limit(120s)
+  (width, height) = each((360, 640), (390, 844), (844, 390), (768, 1024), (1024, 768), (1920, 1080))
+  tab = open_bench_by_touch(width, height)
+  tab.store(:local, "harp", `{"set_aside":{"blow":[-1,0,0,0,0,0,0,0,0,0]}}`)
+  tab.tap("Raise draw 3")
+  for pixels in [0.0, 2000.0] {
+    scroll(tab, pixels)
+    toast = tab.bounding_box(css(".toast"))
+    expect 0.0 <= toast.x <= F64(width) - toast.width
+      and 0.0 <= toast.y <= F64(height) - toast.height
+    expect not tab.bounding_boxes(css(".stepper button")).any(button => button.overlaps(toast))
+  }
+}
+
 test "a long list of bends isn't cut off at the table's edge" {
   tab = open_bench()
   for _ in 0..4 { tab.click("Lower blow 3") }

@@ -1,5 +1,6 @@
 // Which lesson the player is on, how far through it they are, and which ones they've learned.
 import storage
+import widgets/toasts
 import ../rules/lessons { Lesson }
 import ../rules/night
 import ./player
@@ -49,9 +50,14 @@ pub fn begin(lesson: Lesson) {
   @steps_done = 0
 }
 
-pub fn start_another_night() {
-  @saved.set([])
+pub action start_another_night() {
+  overlap if running
+
+  forgotten = @saved.change(it => replace(edit it, []))
   begin(:scale)
+  if await toasts.show_with_button("The lessons have started over.", "Undo") {
+    for earlier in forgotten { learn(earlier) }
+  }
 }
 
 pub fn demonstrate() { player.perform(@lesson.demonstration(workbench.tuned)) }

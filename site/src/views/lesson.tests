@@ -1,3 +1,4 @@
+import json
 import test_tabs { BrowserTab, css, open_blank_tab, open_tab, wait }
 import ../helpers { Listener, lit_rungs, open_bench, point, sounding, three_wide, two_wide }
 import ../sound/speakers { Speakers }
@@ -151,4 +152,23 @@ test "the last lesson brings the sunrise, and another night starts afresh" {
   expect tab.attribute(css(".landscape"), "data-hours") == "8"
   tab.click("Ride another night")
   expect tab.texts(css("h2, .clock")) == ["Out and in", "10 pm. 8 lessons until sunrise."]
+}
+
+test "another night can be undone for ten seconds, which brings back every lesson" {
+  tab = open_blank_tab()
+  tab.store(:local, "learned", json.encode(Lesson.all))
+  tab.visit("/")
+  tab.click("Ride another night")
+  expect tab.texts(css(".clock strong")) == ["10 pm."]
+  wait(9900ms)
+  tab.click("Undo")
+  expect tab.texts(css(".clock strong")) == ["6 am."] and tab.count(css(".learned")) == 8
+  tab.reload()
+  expect tab.texts(css(".clock strong")) == ["6 am."] and tab.count(css(".learned")) == 8
+
+  tab.click("Ride another night")
+  wait(10100ms)
+  expect not tab.is_visible("Undo")
+  tab.reload()
+  expect tab.texts(css(".clock strong")) == ["10 pm."] and tab.count(css(".learned")) == 0
 }

@@ -14,7 +14,7 @@ pub const band_height = 24
 pub const cover_height = band_height * (max_width - 1)
 pub const comb_height = 62
 pub const chart_gap = 18
-const chart_top = cover_height + comb_height + chart_gap
+pub const chart_top = cover_height + comb_height + chart_gap
 
 // How far the pointer is below the top of the cover. A drag is followed this far off the surface.
 pub const max_height = 10_000
@@ -48,7 +48,7 @@ pub data Pose { place: Place = mouth.middle_of(4), width: Width = 1, pull: Pull 
 pub fn Pose.mouth(self) -> Mouth { Mouth.around(@place, @width) }
 
 // Whether the pointer is over a hole, leaving out a thousandth of it at each edge for rounding.
-spec fn is_over(across: F64, hole: HoleNumber) -> Bool {
+pub spec fn is_over(across: F64, hole: HoleNumber) -> Bool {
   F64(hole) - 0.999 <= 10.0 * across <= F64(hole) - 0.001
 }
 
@@ -101,8 +101,15 @@ pub fn Pose.breath_at(self, harp: Harp, y: Height) -> Breath? {
   rungs.get((y - chart_top) / rung_height(harp))?.breath
 }
 
-// Pressing a rung, anywhere in the middle half of its height, plays its note alone and in tune.
-pub proof fn pressing_a_rung_plays_it(
+// The same mouth, bent to just the rung that's at this height.
+pub fn Pose.in_tune_at(self, harp: Harp, y: Height) -> Pose {
+  require y >= chart_top
+
+  Pose { ..self, pull: min((y - chart_top) / rung_height(harp) * semitone, deepest_pull(harp)) }
+}
+
+// A pointer that slides to the middle half of a rung plays its note alone and in tune.
+pub proof fn the_middle_of_a_rung_plays_it(
   harp: Harp,
   hole: HoleNumber,
   i: Int,

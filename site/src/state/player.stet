@@ -1,26 +1,25 @@
 // What the player's hands are doing, and what that makes the harmonica play.
 import ../rules/controls { Control, Held, Holder }
+import ../rules/finger { Finger, Spot }
 import ../rules/harp { Reed }
 import ../rules/hole { Breath }
 import ../rules/lungs { Air }
 import ../rules/mouth { Mouth }
 import ../rules/notes { semitone }
 import ../rules/playing { Gesture, Playing }
-import ../rules/pose { Arrow, Height, Pose, max_height }
+import ../rules/pose { Arrow, Pose }
 import ./workbench
-
-// A pointer that's down on the surface breathes by itself, unless a key or a pad says otherwise.
-data Press { pointer: Int, breath: Breath }
 
 var stance = Pose {}
 var held = Held()
-var press: Press? = none
+var press: Finger? = none
 var last_breath = Breath.draw
 pub var air: Air = lungs.at_rest
 
 // What the traveler is playing unaided. The player's own breath always cuts that short.
 var shown: Gesture? = none
 
+// A finger breathes by itself, unless a key or a pad says otherwise.
 live effort: Breath? = @held.breath() else @press?.breath
 
 // The way that the player is trying to breathe, if their lungs can go no further.
@@ -59,21 +58,21 @@ pub fn let_go() {
 }
 
 // There's only one mouth, so while one finger is down, the others don't move it.
-fn has_the_mouth(event: PointerEvent) -> Bool { @press is none or @press?.pointer == event.id }
+fn has_the_mouth(event: PointerEvent) -> Bool { @press is none or @press?.id == event.id }
 
-fn height_of(event: PointerEvent) -> Height { event.y.to_int_clamped(-max_height, max_height) }
+fn spot_of(event: PointerEvent) -> Spot { Spot { x: event.x, y: event.y, width: event.width } }
 
 pub fn point(event: PointerEvent) {
   if not has_the_mouth(event) { return }
-  @stance = Pose.at(workbench.tuned, event.x / event.width, height_of(event))
+  if edit @press is some(pressing) { pressing.move_to(spot_of(event)) }
+  @stance = @press?.pose(workbench.tuned) else spot_of(event).pose(workbench.tuned)
 }
 
-// A rung says which way to breathe. Anywhere else, the player breathes as they last did.
 pub fn put_down(event: PointerEvent) {
   if event.button != 0 { return }
-  @stance = Pose.at(workbench.tuned, event.x / event.width, height_of(event))
-  breath = @stance.breath_at(workbench.tuned, height_of(event)) else @last_breath
-  @press = Press { pointer: event.id, breath }
+  pressing = Finger(workbench.tuned, event.id, spot_of(event), @last_breath)
+  @stance = pressing.pose(workbench.tuned)
+  @press = pressing
 }
 
 task remember_breath {

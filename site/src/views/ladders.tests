@@ -1,6 +1,7 @@
 import random
 import test_tabs { BrowserTab, css, open_tab }
 import ../plain
+import ../rules/harp { Harp }
 import ../sound/speakers { Speakers }
 import ../helpers {
   Listener, along, every_pair_of_reeds, ladder, lit_rungs, on_the_holes, open_bench, point, rung,
@@ -62,6 +63,39 @@ test "dragging down a ladder bends through its rungs, and stops short of the low
   expect needle_height(tab) == rung(3.5)
   tab.pointer_up()
   expect sounding(tab) == ""
+}
+
+test "a press on any edge of any rung plays the note that's written on it" {
+  set_time_limit(240s)
+  tab = open_tab("/")
+  tab.resize(390, 844)
+
+  // Their rungs are 34, 28, 24 and 22 pixels tall.
+  tuned = Harp { draw: [0, 0, each(0, 1, 2, 4), 0, 0, 0, 0, 0, 0, 0] }
+  set_tuning(tab, tuned)
+  origin = tab.bounding_box(surface())
+  for number in [3, 10] {
+    for i, box in tab.bounding_boxes(css("ol[aria-label='Hole {number}'] li")) {
+      for (x, y) in [(0.0, 0.0), (box.width - 0.1, box.height - 0.1)] {
+        tab.point_at(surface(), box.x + x - origin.x, box.y + y - origin.y)
+        tab.pointer_down()
+        expect lit_rungs(tab) == [plain.ladder(tuned, number)[i]]
+        expect (Speakers.cue?.playing.pull else 1) % 100 == 0
+        tab.pointer_up()
+      }
+    }
+  }
+}
+
+test "a pointer that isn't pressed slides, and Bend takes a pressed note down a semitone" {
+  tab = open_tab("/")
+  tab.key_down("d")
+  point(tab, 3.0, y: 188.0)
+  expect Speakers.cue?.playing.pull == 60
+  tab.pointer_down()
+  expect Speakers.cue?.playing.pull == 100
+  tab.key_down("s")
+  expect Speakers.cue?.playing.pull == 200
 }
 
 test "pressing a rung breathes the way that it needs, and a key overrules that" {

@@ -1,6 +1,6 @@
 import json
 import test_tabs { BrowserTab, css, open_blank_tab, open_tab, wait }
-import ../helpers { Listener, lit_rungs, open_bench, point, sounding, three_wide, two_wide }
+import ../helpers { Listener, lit_rungs, open_bench, point, rung, sounding, three_wide, two_wide }
 import ../sound/speakers { Speakers }
 
 with test_tabs, Speakers = Listener {}
@@ -77,6 +77,27 @@ test "the whistle is one long draw, with the hands closing and opening" {
   }
 
   expect prompt(tab) == "You have it!"
+}
+
+test "a press on a rung's top or bottom pixel is in tune, and counts" {
+  tab = open_tab("/")
+  tab.click("The blues scale")
+  b_flat = css("ol[aria-label='Hole 3'] li", text: "bend B♭4")
+  for y in [0.5, tab.bounding_box(b_flat).height - 0.5] {
+    press_the_ringed_note(tab)
+    tab.point_at(b_flat, 30.0, y)
+    tab.pointer_down()
+    wait(100ms)
+    expect Speakers.cue?.playing.pull == 100 and played(tab) == "−2 −3′"
+    tab.point_at(b_flat, 30.0, y + 3.0)
+    expect Speakers.cue?.playing.pull == 100
+    point(tab, 3.0, y: rung(1.5) + 5.0)
+    expect Speakers.cue?.playing.pull == 178
+    point(tab, 3.0, y: rung(2.0))
+    expect Speakers.cue?.playing.pull == 200 and lit_rungs(tab) == ["bend A4"]
+    tab.pointer_up()
+    tab.click("From the top")
+  }
 }
 
 test "Show me plays the riff without learning it, and gives way to the player" {

@@ -1,5 +1,5 @@
 #!/usr/bin/env node
-// Opens the built page in Chromium, plays it by its keys, and measures what reaches the speakers.
+// Opens the built page in Chromium, plays it, and measures what reaches the speakers.
 // The page tests stop at the Speakers port, so this is the only test of the audio thread itself.
 import assert from "node:assert/strict";
 import { spawn } from "node:child_process";
@@ -56,6 +56,16 @@ async function arrow(way) {
   for (const type of ["keyDown", "keyUp"]) {
     await call("Input.dispatchKeyEvent", { type, key: `Arrow${way}`, code: `Arrow${way}` });
   }
+}
+
+// A touchStart lists every finger that's down, and a touchEnd lists those that lift.
+const touch = (type, ...touchPoints) => call("Input.dispatchTouchEvent", { type, touchPoints });
+
+// A finger on the top pixel of a rung.
+async function fingerOn(id, hole, rung) {
+  const { x, y, width } = JSON.parse(await ask(`JSON.stringify(
+    document.querySelectorAll("ol[aria-label='Hole ${hole}'] li")[${rung}].getBoundingClientRect())`));
+  return { id, x: x + width / 2, y: y + 0.5 };
 }
 
 // This waits for the button to be drawn.
@@ -154,6 +164,24 @@ try {
   // A wider mouth takes in hole 9, which is bent too.
   await arrow("Up");
   await eventually("Math.min(level(1480), level(1975.5))", level => level > audible, "a bent chord");
+  for (const letter of "asf") await key("keyUp", letter);
+
+  // One finger holds hole 3's B flat while another taps hole 6's G, until the window loses the focus.
+  await ask("document.querySelector('.chart').scrollIntoView()");
+  const [first, second] = [await fingerOn(1, 3, 1), await fingerOn(2, 6, 2)];
+  await touch("touchStart", first);
+  await hear(466.2);
+  await touch("touchStart", first, second);
+  await hear(784.0);
+  await touch("touchEnd", second);
+  await hear(466.2);
+  await touch("touchStart", first, second);
+  await hear(784.0);
+  await ask("window.dispatchEvent(new Event('blur'))");
+  await hear(0);
+  await touch("touchEnd", second);
+  await sleep(500);
+  assert.equal(await ask("loudest()"), 0);
 } finally {
   sessionId = undefined;
   call("Browser.close");

@@ -1,4 +1,4 @@
-// A pointer that's down on the harmonica or its chart. A mouse counts as a finger too.
+// The pointers that are down on the harmonica or its chart. A mouse counts as a finger too.
 import ./chart
 import ./harp { Harp, HoleNumber }
 import ./hole { Breath }
@@ -38,7 +38,7 @@ pub fn Finger.pose(self, harp: Harp) -> Pose {
   if @is_steady { @spot.pose(harp).in_tune_at(harp, @spot.height()) } else { @spot.pose(harp) }
 }
 
-pub fn Finger.move_to(edit self, spot: Spot) {
+fn Finger.move_to(edit self, spot: Spot) {
   claim @id == old @id and @breath == old @breath
 
   // A wobble changes nothing. After anything more, it plays where it points, even if it comes back.
@@ -70,4 +70,58 @@ pub proof fn pressing_a_rung_plays_it(
   claim finger.is_steady
   claim mouth.tones(harp, finger.pose(harp).mouth(), finger.breath, finger.pose(harp).pull)
     == [Tone { hole, breath: rung.breath, pitch: rung.note * 100 }]
+}
+
+// The fingers that are down, in the order in which they came down.
+pub type Fingers { down: List<Finger> = [] }
+
+pub fn Fingers.new() -> Fingers {
+  claim result.down.is_empty()
+
+  Fingers {}
+}
+
+spec fn Fingers.has(self, id: Int) -> Bool { @down.any(finger => finger.id == id) }
+
+// The finger that has the mouth.
+pub fn Fingers.latest(self) -> Finger? {
+  // The harm would be a note that drones on with no finger down, or none while one is.
+  claim (result is none) == every id: Int { not @has(id) }
+  claim if result is some(finger) { identical(finger, @down[@down.size - 1]) }
+
+  @down.last()
+}
+
+// A pointer whose release was never reported isn't counted twice when it comes down again.
+pub fn Fingers.put_down(edit self, finger: Finger) {
+  claim identical(@down, (old @down).filter(other => other.id != finger.id) + [finger])
+  claim every id: Int { @has(id) == (old @has(id) or id == finger.id) }
+
+  @lift(finger.id)
+  @down.push(finger)
+}
+
+pub fn Fingers.lift(edit self, id: Int) {
+  claim identical(@down, (old @down).filter(other => other.id != id))
+  claim every other: Int { @has(other) == (old @has(other) and other != id) }
+
+  @down.retain(other => other.id != id)
+}
+
+pub fn Fingers.move(edit self, id: Int, spot: Spot) {
+  // Each finger keeps its turn and its breath, and only this one moves.
+  claim @down.size == old @down.size
+  claim every i, before in old @down {
+    @down[i].id == before.id
+      and @down[i].breath == before.breath
+      and if before.id != id or before.is_steady and spot.is_near(before.spot) {
+        identical(@down[i], before)
+      } else {
+        not @down[i].is_steady and identical(@down[i].spot, spot)
+      }
+  }
+
+  for edit finger in @down {
+    if finger.id == id { finger.move_to(spot) }
+  }
 }

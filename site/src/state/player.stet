@@ -1,6 +1,6 @@
 // What the player's hands are doing, and what that makes the harmonica play.
 import ../rules/controls { Control, Held, Holder }
-import ../rules/finger { Finger, Spot }
+import ../rules/finger { Finger, Fingers, Spot }
 import ../rules/harp { Reed }
 import ../rules/hole { Breath }
 import ../rules/lungs { Air }
@@ -12,7 +12,7 @@ import ./workbench
 
 var stance = Pose {}
 var held = Held()
-var press: Finger? = none
+var fingers = Fingers()
 var last_breath = Breath.draw
 pub var air: Air = lungs.at_rest
 
@@ -20,7 +20,7 @@ pub var air: Air = lungs.at_rest
 var shown: Gesture? = none
 
 // A finger breathes by itself, unless a key or a pad says otherwise.
-live effort: Breath? = @held.breath() else @press?.breath
+live effort: Breath? = @held.breath() else @fingers.latest()?.breath
 
 // The way that the player is trying to breathe, if their lungs can go no further.
 pub live spent_breath: Breath? = if @effort is some(way) and not lungs.allow(@air, way) {
@@ -54,25 +54,30 @@ pub fn move(arrow: Arrow) { @stance = @stance.moved(workbench.tuned, arrow) }
 // Call this whenever a key's release may not be reported, as when a list or a menu opens.
 pub fn let_go() {
   @held = Held()
-  @press = none
+  @fingers = Fingers()
 }
 
-// There's only one mouth, so while one finger is down, the others don't move it.
-fn has_the_mouth(event: PointerEvent) -> Bool { @press is none or @press?.id == event.id }
+// There's only one mouth, so while any finger is down, only the latest moves it.
+fn has_the_mouth(event: PointerEvent) -> Bool {
+  @fingers.latest() is none or @fingers.latest()?.id == event.id
+}
+
+fn follow_latest_finger() {
+  @stance = @fingers.latest()?.pose(workbench.tuned) else @stance
+}
 
 fn spot_of(event: PointerEvent) -> Spot { Spot { x: event.x, y: event.y, width: event.width } }
 
 pub fn point(event: PointerEvent) {
+  @fingers.move(event.id, spot_of(event))
   if not has_the_mouth(event) { return }
-  if edit @press is some(pressing) { pressing.move_to(spot_of(event)) }
-  @stance = @press?.pose(workbench.tuned) else spot_of(event).pose(workbench.tuned)
+  @stance = @fingers.latest()?.pose(workbench.tuned) else spot_of(event).pose(workbench.tuned)
 }
 
 pub fn put_down(event: PointerEvent) {
   if event.button != 0 { return }
-  pressing = Finger(workbench.tuned, event.id, spot_of(event), @last_breath)
-  @stance = pressing.pose(workbench.tuned)
-  @press = pressing
+  @fingers.put_down(Finger(workbench.tuned, event.id, spot_of(event), @last_breath))
+  follow_latest_finger()
 }
 
 task remember_breath {
@@ -82,7 +87,9 @@ task remember_breath {
 }
 
 pub fn lift(event: PointerEvent) {
-  if has_the_mouth(event) { @press = none }
+  had_the_mouth = has_the_mouth(event)
+  @fingers.lift(event.id)
+  if had_the_mouth { follow_latest_finger() }
 }
 
 // Otherwise a pointer that left by way of the chart would leave every later note bent.

@@ -89,6 +89,7 @@ pub fn Fingers.latest(self) -> Finger? {
   claim (result is none) == every id: Int { not @has(id) }
   claim if result is some(finger) { identical(finger, @down[@down.size - 1]) }
 
+  prove @down.is_empty() or @has(@down[@down.size - 1].id)
   @down.last()
 }
 

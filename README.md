@@ -21,9 +21,10 @@ It's written in Stet, whose pages are experimental. It has been tried only in Ch
 | Blow or draw | Hold **F** or **D**, or just press a note in the chart |
 | Cup your hands | Hold **A** |
 
-On a touch screen, the four pads stand in for the keys. **Retune** moves any reed, and shows which
-blues notes that gains and loses. **Bass** adds a twelve-bar blues to play over. The tuning, the key
-and the lessons learned are kept in the browser.
+On a touch screen, the four pads stand in for the keys, and you can hold one note and tap another for
+a shake. **Retune** moves any reed, and shows which blues notes that gains and loses. **Bass** adds a
+twelve-bar blues to play over. The tuning in use, your own tuning, the key and the lessons learned
+are kept in the browser.
 
 ## The rules that it keeps
 
@@ -52,7 +53,12 @@ The controls:
 
 - The mouth is over the hole under the pointer, apart from a thousandth of a hole at each edge, and
   stays at the end that a drag has passed. Each band of the cover adds a hole (`Pose.at`).
-- Pressing the middle half of a rung plays its note, alone and in tune (`pressing_a_rung_plays_it`).
+- Pressing anywhere on a rung plays its note, alone and in tune (`pressing_a_rung_plays_it`), and a
+  wobble changes nothing (`Finger.move_to`). That a wobble is up to 4 pixels is only tested. A pointer
+  that slides is in tune on the middle half of each rung (`the_middle_of_a_rung_plays_it`).
+- The fingers that are down keep their order and their breaths, and moving or lifting one leaves the
+  others alone. The latest is the one that's picked for the mouth, and with none down, none is
+  (`Fingers`). That the page hears each finger, and follows the one that's picked, is only tested.
 - ← and → move the mouth by one hole, as far as the ends. ↑ and ↓ widen or narrow it by one hole, or
   take the bend to the next rung of that hole's ladder (`Pose.moved`). On the higher reed, each press
   changes the pitch if it has room to move (`arrows_are_heard_to_bend`).
@@ -64,6 +70,9 @@ The controls:
 Retuning and the lessons:
 
 - Retuning moves the reed that's chosen and no other (`Harp.retune`).
+- "Your own" is the latest tuning that was none of the named ones, and choosing from the list never
+  changes it. A change hands it back for an Undo exactly when it replaces it with another, other than
+  by retuning it while it's in use (`Bench.apply`). Saving it and showing the toast are only tested.
 - A blues note is listed once, and as in reach exactly when it's one of some hole's reeds or lies
   between them. The way that's given for it plays it in tune, with the least bending, and a note that
   has none can't be played at all (`blues.survey`).
@@ -86,11 +95,14 @@ functions.
   level on every hole. The tone has been checked by such measurements, and not by ear.
 - **The way from the page to the synthesizer.** Tests check that the speakers are asked for what the
   screen shows. test/real_audio.mjs then plays, retunes, bends and cups the built page in Chromium,
-  and measures its output.
+  by keys and by two fingers, and measures its output.
 - **The page.** Tests play it by pointer, keys and touch, and check that the holes, bands and rungs
   are drawn where the proofs take them to be. They read back the chart for every way to tune each
   hole, and the readout, the blues notes, the lessons and what's saved. Its timers, for the lungs and
-  the lessons, are only tested too, and so is Undo.
+  the lessons, are only tested too, and so is Undo. Four fingers at once, and two tabs that retune in
+  turn, are compared with plain models.
+- **The layout.** Tests watch all the table's buttons through extreme tunings, in eight windows from
+  320 to 1920 pixels wide, at the browser's usual size of text.
 - **The notes** of the factory's tuning, the named tunings and the riffs.
 
 A saved tuning is checked when it's loaded, and one that's out of range gives way to the factory's.
@@ -130,6 +142,10 @@ A saved tuning is checked when it's loaded, and one that's out of range gives wa
   chord goes by its highest note.
 - The lungs last eight seconds either way from rest, and come back within two.
 - A pitch counts as a note within 30 cents. Lessons don't mind rhythm or wrong notes.
+- A reed that takes "Your own" onto a named tuning leaves "Your own" as it was one step before.
+- Toasts show at the top of the window, so that they don't cover the reed that was just tapped.
+- Undoing **Ride another night** leaves you on the first lesson.
+- The 4 pixels of wobble are measured in a straight line, and apply only to a press on a rung.
 - The blues notes are counted from C4 to C7, along with any beyond that a retuned reed reaches.
 
 ## The code
@@ -145,4 +161,4 @@ The page uses Stet's look, data table, tabs, toasts, tooltips, shortcuts and ico
 - widgets/shortcuts for the four held keys, since it doesn't report a key's release. The arrows do
   use it.
 - widgets/dialog and extra/undo. Help is a panel, so that you can play while you read it, and a
-  change that could lose a tuning has an Undo in its toast.
+  change that could lose a tuning or the lessons has an Undo in its toast.

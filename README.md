@@ -23,8 +23,47 @@ It's written in Stet, whose pages are experimental. It has been tried only in Ch
 
 On a touch screen, the four pads stand in for the keys, and you can hold one note and tap another for
 a shake. **Retune** moves any reed, and shows which blues notes that gains and loses. **Bass** adds a
-twelve-bar blues to play over. The tuning in use, your own tuning, the key and the lessons learned
-are kept in the browser.
+twelve-bar blues to play over. The tuning in use, your own tuning, the key, the lessons learned and
+your riffs are kept in the browser.
+
+## The songbook
+
+**New riff** takes a name and some tab: 1 to 200 steps, not all rests, with spaces or line breaks
+between them. Save reads it in the tuning in use, or says which step is first wrong, and why. Names
+may repeat, but can't be blank. Typing never plays the harmonica.
+
+| Write | For |
+|-|-|
+| `4`, and `-4` or `−4` | Blow 4, and draw 4 |
+| `-3'`, `-3"`, `-3↓3` | A bend of one, two or three semitones, which has to be on that hole's ladder for that breath. Primes and curly quotes count too |
+| `-123`, `8910` | A chord of two to four adjacent holes, written upward, with no bend |
+| `B♭5`, `Bb5`, `C♯5`, `C#5` | A note from A♭3 to E7, which may be out of reach |
+| `.` | A rest |
+| `-4:2` | A length, from 1 to 99 thirds of a beat. Without one, a step lasts one of the bass's beats |
+
+**Record** takes down what you play, and never Show me. A note is a step once it has been held for
+60 ms, alone and within 30 cents, and so is a chord that's held as long. A step lasts until the next
+one begins or the sound stops, and silence between steps is a rest. Lengths round to the nearest third
+of a beat, 99 at most. A note or a chord gets at least 1, and a rest that rounds to 0 is dropped.
+**Cupping, slides and a chord's bend aren't kept.** Stop, leaving the panel or the 200th step ends the
+take, and saves it as "Take N", with the lowest N that's free. An empty take saves nothing.
+
+**Choosing a riff** teaches it like a lesson, and skips its rests when you play. The newest is first
+in the list. Riffs never move the night's clock, and Ride another night leaves them alone.
+
+**A riff keeps its notes when you retune.** A note is shown and played as you wrote or recorded it,
+while that still gives the same note. Otherwise it takes the least bend, and then the lowest hole. One
+that's out of reach shows as "?", and Show me rests for it. Chords keep their holes.
+
+**Edit** writes the tab for the tuning in use, and Save reads it in that same tuning, even if you've
+retuned meanwhile. Changing panels keeps your text. **Delete** has an Undo for ten seconds.
+
+These must always hold:
+
+- In every tuning, Show me plays each note of a riff at the pitch that was saved, or rests if it's out
+  of reach.
+- Editing a riff and saving it untouched changes no note, chord or length.
+- Saving or deleting one riff never loses another, even with two tabs open.
 
 ## The rules that it keeps
 
@@ -124,6 +163,7 @@ A saved tuning is checked when it's loaded, and one that's out of range gives wa
 - **The finger that came down last has the mouth.** When it lifts, the latest one that's still down
   takes over, where it is now and with the breath that it began with. Whatever lets go of the keys
   lets go of all the fingers too.
+- **A phone held sideways** opens with the holes and the whole factory chart in sight.
 - A reed that the mouth leaves dies away in 18 ms, and the compartment has a short echo. Neither
   counts as a hole sounding.
 - Lessons accept a bent chord.

@@ -1,10 +1,10 @@
 // The eight lessons that fill the night, each of which is a short riff.
 import json { Json }
-import ./harp { Harp, HoleNumber }
+import ./harp { HoleNumber }
 import ./hole { Breath }
 import ./mouth { Mouth }
 import ./notes { Note }
-import ./playing { Gesture, Playing }
+import ./step { Step, Ticks }
 import ./target { Target }
 
 pub table Lesson | title: Str {
@@ -31,24 +31,18 @@ pub table advice(lesson: Lesson) -> Str {
   :sunrise      => "At the top, the blow reed is the higher one, so that’s the one that bends. Start there, and tumble all the way home."
 }
 
-// A step's length is in thirds of a beat. It's only for showing the riff, which may be played at
-// any pace.
-pub data Step { target: Target, ticks: Int }
-
-const tick = 208ms
-
-fn melody(tune: [(Note, Int)]) -> List<Step> {
-  tune.map(((note, ticks)) => Step { target: :note(note), ticks })
+fn melody(tune: [(Note, Ticks)]) -> List<Step> {
+  tune.map(((note, ticks)) => Step { target: Target.note(note), ticks })
 }
 
 fn chord(
   breath: Breath,
   first: HoleNumber,
   last: HoleNumber,
-  ticks: Int,
+  ticks: Ticks,
   is_cupped: Bool? = none,
 ) -> Step {
-  Step { target: :chord(Mouth { first, last }, breath, is_cupped), ticks }
+  Step { target: Target.chord(Mouth { first, last }, breath, is_cupped), ticks }
 }
 
 pub fn Lesson.steps(self) -> List<Step> {
@@ -64,27 +58,4 @@ pub fn Lesson.steps(self) -> List<Step> {
     :sunrise => melody([(96, 2), (94, 4), (91, 2), (89, 1), (86, 3), (79, 2), (77, 1)])
       + melody([(74, 2), (73, 1), (72, 2), (70, 1), (67, 9)])
   }
-}
-
-// The riff as the traveler would play it. A note that's out of reach is left as a rest.
-pub fn Lesson.demonstration(self, harp: Harp) -> List<Gesture> {
-  steps = @steps()
-  var gestures = List<Gesture>(), playing = Playing { lips: Mouth { first: 4, last: 4 } }
-  for i, step in steps {
-    rest = Playing { ..playing, breath: none }
-    playing = step.target.way(harp) else rest
-
-    // A step that comes twice needs a break in the breath, or the two would run together.
-    pause = if steps.get(i + 1)?.target == step.target { 60ms } else { 0ms }
-    gestures.push(Gesture { playing, length: tick * step.ticks - pause, step: i })
-    if pause > 0ms {
-      gestures.push(Gesture {
-        playing: Playing { ..playing, breath: none },
-        length: pause,
-        step: i,
-      })
-    }
-  }
-
-  gestures
 }

@@ -1,5 +1,9 @@
+import ./harp { Harp }
+import ./playing { Playing }
+import ./step { demonstration }
+
 fn tabs(lesson: Lesson, tuned: Harp = Harp {}) -> Text {
-  lesson.steps().map(step => step.target.tab(tuned)).join(" ")
+  lesson.steps().map(step => step.tab(tuned)).join(" ")
 }
 
 const wider_sixth = Harp { draw: [0, 0, 0, 0, 0, 2, 0, 0, 0, 0] }
@@ -28,14 +32,15 @@ test "a note counts on any hole that has it, but not as part of a chord" {
 }
 
 test "a demonstration breathes between repeated notes, and rests for one that's out of reach" {
-  breaths = Lesson.going_home.demonstration(Harp {}).map(it => it.playing.breath?.name else "rest")
+  breaths =
+    demonstration(Lesson.going_home.steps(), Harp {}).map(it => it.playing.breath?.name else "rest")
   expect breaths[..6].join(" ") == "blow blow rest blow blow draw"
-  expect Lesson.missing_note.demonstration(Harp {})[3].playing.breath is none
+  expect demonstration(Lesson.missing_note.steps(), Harp {})[3].playing.breath is none
 }
 
 test "each kind of target is put into words" {
   expect Target.note(69).instruction(Harp {}) == "draw 3, bent 2 semitones"
   expect Target.note(82).instruction(Harp {}) == "retune to reach B♭5"
-  expect Lesson.whistle.steps()[0].target.instruction(Harp {}) == "draw 3–4, cupped"
-  expect Lesson.chug.steps()[2].target.instruction(Harp {}) == "blow 1–3"
+  expect Lesson.whistle.steps()[0].target?.instruction(Harp {}) == "draw 3–4, cupped"
+  expect Lesson.chug.steps()[2].target?.instruction(Harp {}) == "blow 1–3"
 }

@@ -1,6 +1,6 @@
-// One thing that a lesson asks the player to play.
+// One thing that a lesson or a riff asks the player to play.
 import ./caption
-import ./chart
+import ./chart { Rung }
 import ./harp { Harp }
 import ./hole { Breath }
 import ./mouth { Mouth }
@@ -8,12 +8,27 @@ import ./notes { Note, semitone }
 import ./playing { Playing }
 
 // A note may be played on any hole that has it, so a tune still works once the reeds are retuned. A
-// chord is asked for by its holes, and may also say how to hold the hands.
-pub type Target = note(Note) | chord(lips: Mouth, breath: Breath, is_cupped: Bool?)
+// chord is asked for by its holes, and may also say how to hold the hands. A written note also
+// remembers the rung that it was typed or recorded on.
+pub type Target = note(Note) | written(Rung) | chord(lips: Mouth, breath: Breath, is_cupped: Bool?)
+
+pub fn Target.as_note(self) -> Note? {
+  match self {
+    :note(note) => note
+    :written(rung) => rung.note
+    :chord(_, _, _) => none
+  }
+}
+
+// Where a note is played: as it was written if that still gives it, or else in the easiest way.
+fn Target.rung(self, harp: Harp) -> Rung? {
+  if self is :written(rung) and chart.ladder(harp, rung.hole).has(rung) { return rung }
+  chart.way_to_play(harp, try @as_note())
+}
 
 pub fn Target.is_met_by(self, harp: Harp, playing: Playing) -> Bool {
   // A note has to be played alone, and within 30 cents.
-  claim if self is :note(note) {
+  claim if @as_note() is some(note) {
     result
       == (playing.lips.first == playing.lips.last
         and playing.breath is some(breath)
@@ -31,7 +46,8 @@ pub fn Target.is_met_by(self, harp: Harp, playing: Playing) -> Bool {
   }
 
   match self {
-    :note(note) => playing.tones(harp) is [tone] and notes.heard_as(tone.pitch) == note
+    :note(_) | :written(_) => playing.tones(harp) is [tone]
+      and notes.heard_as(tone.pitch) == @as_note()
     :chord(lips, breath, is_cupped) => playing.lips == lips
       and playing.breath == breath
       and (is_cupped is none or is_cupped == playing.is_cupped)
@@ -42,11 +58,11 @@ pub fn Target.is_met_by(self, harp: Harp, playing: Playing) -> Bool {
 pub fn Target.way(self, harp: Harp) -> Playing? {
   // A player who does as they're shown is never stuck.
   claim if result is some(playing) { @is_met_by(harp, playing) }
-  claim (result is none) == (self is :note(note) and not chart.spans(harp, note))
+  claim (result is none) == (@as_note() is some(note) and not chart.spans(harp, note))
 
   match self {
-    :note(note) => {
-      rung = try chart.way_to_play(harp, note)
+    :note(_) | :written(_) => {
+      rung = try @rung(harp)
       lips = Mouth { first: rung.hole, last: rung.hole }
       Playing { lips, breath: rung.breath, pull: rung.bend * semitone }
     }
@@ -57,7 +73,7 @@ pub fn Target.way(self, harp: Harp) -> Playing? {
 // The target in tablature, as in "−3′" or "123".
 pub fn Target.tab(self, harp: Harp) -> Text {
   match self {
-    :note(note) => chart.way_to_play(harp, note)?.tab() else "?"
+    :note(_) | :written(_) => @rung(harp)?.tab() else "?"
     :chord(lips, breath, _) => {
       holes = List.filled_by(lips.width(), i => "{lips.first + i}").join("")
       if breath == :draw { "−{holes}" } else { holes }
@@ -68,6 +84,7 @@ pub fn Target.tab(self, harp: Harp) -> Text {
 pub fn Target.name(self) -> Text {
   match self {
     :note(note) => notes.name(note)
+    :written(rung) => notes.name(rung.note)
     :chord(_, _, some(true)) => "cupped"
     :chord(_, _, some(false)) => "open"
     :chord(_, _, none) => "chord"

@@ -3,6 +3,7 @@ import storage
 import widgets/toasts
 import ../rules/lessons { Lesson }
 import ../rules/night
+import ../rules/step
 import ./player
 import ./workbench
 
@@ -60,7 +61,7 @@ pub action start_another_night() {
   }
 }
 
-pub fn demonstrate() { player.perform(@lesson.demonstration(workbench.tuned)) }
+pub fn demonstrate() { player.perform(step.demonstration(@steps, workbench.tuned)) }
 
 task count_step {
   run while @is_on_target and not @needs_new_breath

@@ -2,7 +2,7 @@
 import icons { Icon }
 import ../rules/lessons { Lesson }
 import ../rules/night
-import ../rules/target { Target }
+import ../rules/step { Step }
 import ../state/player
 import ../state/practice
 import ../state/workbench
@@ -12,7 +12,7 @@ pub view CurrentLesson() {
     <h2>{practice.lesson.title}</h2>
     <p>{lessons.advice(practice.lesson)}</p>
     <ol class="riff" aria-label="Riff">
-      for i, step in practice.steps key i { <RiffStep index={i} target={step.target}/> }
+      for i, step in practice.steps key i { <RiffStep index={i} step={step}/> }
     </ol>
     <div class="row">
       if player.shown_step is none {
@@ -20,7 +20,7 @@ pub view CurrentLesson() {
       } else {
         <button on.click={player.perform.stop()}><Icon name={icons.square}/>"Stop"</button>
       }
-      if practice.steps.any(step => step.target.way(workbench.tuned) is none) {
+      if practice.steps.any(step => step.is_out_of_reach(workbench.tuned)) {
         <button class="primary" on.click={practice.open(:retune)}>"Retune a reed"</button>
       }
       if practice.steps_done > 0 {
@@ -30,8 +30,8 @@ pub view CurrentLesson() {
   </article>
 }
 
-view RiffStep(index: Int, target: Target) {
-  way = target.way(workbench.tuned)
+view RiffStep(index: Int, step: Step) {
+  way = step.way(workbench.tuned)
 
   <li
     class.bend={(way?.pull else 0) > 0}
@@ -39,8 +39,8 @@ view RiffStep(index: Int, target: Target) {
     aria-current={if index == practice.steps_done { "step" } else { none }}
     data-breath={way?.breath?.name}
   >
-    <b>"{target.tab(workbench.tuned)} "</b>
-    <small>{target.name()}</small>
+    <b>"{step.tab(workbench.tuned)} "</b>
+    <small>{step.target?.name() else "rest"}</small>
   </li>
 }
 

@@ -1,0 +1,53 @@
+// The steps that lessons and riffs are made of, and how the traveler plays them.
+import ./harp { Harp }
+import ./mouth { Mouth }
+import ./playing { Gesture, Playing }
+import ./target { Target }
+
+// A length is in thirds of one of the bass's beats.
+pub const max_ticks = 99
+pub type Ticks = Int where 1 <= it <= max_ticks
+
+pub const one_beat: Ticks = 3
+pub const beat_ms = 625
+
+// A step with no target is a rest. Its length is only for showing it, since it may be played at any
+// pace.
+pub data Step { target: Target?, ticks: Ticks = one_beat }
+
+pub fn Step.is_rest(self) -> Bool { @target is none }
+
+pub fn Step.tab(self, harp: Harp) -> Text { @target?.tab(harp) else "." }
+
+pub fn Step.way(self, harp: Harp) -> Playing? { (try @target).way(harp) }
+
+pub fn Step.is_out_of_reach(self, harp: Harp) -> Bool { not @is_rest() and @way(harp) is none }
+
+// Whether two steps are the same note, however each was written, or the same chord.
+fn Step.sounds_like(self, other: Step) -> Bool {
+  one = @target else return false
+  one == other.target or (one.as_note() is some(note) and other.target?.as_note() == note)
+}
+
+// The steps as the traveler would play them. A note that's out of reach is left as a rest.
+pub fn demonstration(steps: [Step], harp: Harp) -> List<Gesture> {
+  var gestures = List<Gesture>(), playing = Playing { lips: Mouth { first: 4, last: 4 } }
+  for i, step in steps {
+    rest = Playing { ..playing, breath: none }
+    playing = step.way(harp) else rest
+
+    // A step that comes twice needs a break in the breath, or the two would run together.
+    pause = if steps.get(i + 1) is some(next) and step.sounds_like(next) { 60ms } else { 0ms }
+    length = Duration.from_ms(step.ticks * beat_ms / one_beat)
+    gestures.push(Gesture { playing, length: length - pause, step: i })
+    if pause > 0ms {
+      gestures.push(Gesture {
+        playing: Playing { ..playing, breath: none },
+        length: pause,
+        step: i,
+      })
+    }
+  }
+
+  gestures
+}

@@ -26,6 +26,9 @@ pub fn Mouth.width(self) -> Width { @last - @first + 1 }
 
 pub fn Mouth.covers(self, hole: Int) -> Bool { @first <= hole <= @last }
 
+// Its holes as tab writes them, as in "8910".
+pub fn Mouth.digits(self) -> Text { List.filled_by(@width(), i => "{@first + i}").join("") }
+
 // The mouth that's as nearly centered on a place as the ends of the harmonica allow.
 pub fn Mouth.around(place: Place, width: Width) -> Mouth {
   claim result.width() == width and result.covers(hole_at(place))

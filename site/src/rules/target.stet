@@ -74,10 +74,7 @@ pub fn Target.way(self, harp: Harp) -> Playing? {
 pub fn Target.tab(self, harp: Harp) -> Text {
   match self {
     :note(_) | :written(_) => @rung(harp)?.tab() else "?"
-    :chord(lips, breath, _) => {
-      holes = List.filled_by(lips.width(), i => "{lips.first + i}").join("")
-      if breath == :draw { "−{holes}" } else { holes }
-    }
+    :chord(lips, breath, _) => "{if breath == :draw { "−" } else { "" }}{lips.digits()}"
   }
 }
 

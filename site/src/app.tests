@@ -7,7 +7,7 @@ test "every panel fits the width of a phone" {
   set_time_limit(120s)
   tab = open_tab("/")
   tab.resize(360, 740)
-  for panel in ["Learn", "Retune", "How to play"] {
+  for panel in ["Learn", "Retune", "Songbook", "How to play"] {
     tab.click(panel)
     expect not tab.overflows_horizontally(css("html"))
   }

@@ -1,6 +1,6 @@
 // Steps and questions that the page's tests share.
 import json
-import test_tabs { BrowserTab, css, open_tab }
+import test_tabs { BrowserTab, becomes_true, css, open_tab }
 import ./rules/harp { Harp }
 import ./sound/mixer { Cue }
 import ./sound/speakers { Speakers }
@@ -80,3 +80,28 @@ pub fn lit_rungs(tab: BrowserTab) -> List<Text> { tab.texts(css(".rung.sounding"
 pub fn row(tab: BrowserTab, hole: Int) -> Text {
   tab.texts(css(".reeds tbody tr:nth-child({hole}) :is(b, .bends)")).join(", ")
 }
+
+pub fn open_songbook() -> BrowserTab {
+  tab = open_tab("/")
+  show_songbook(tab)
+  tab
+}
+
+pub fn reopen_songbook(tab: BrowserTab) {
+  tab.reload()
+  show_songbook(tab)
+}
+
+fn show_songbook(tab: BrowserTab) {
+  tab.click("Songbook")
+  expect becomes_true(5s, () => tab.is_visible("New riff"))
+}
+
+pub fn save_riff(tab: BrowserTab, name: Str, text: Str) {
+  tab.click("New riff")
+  tab.type("Name", name)
+  tab.paste("Tab", text)
+  tab.click("Save")
+}
+
+pub fn riff_names(tab: BrowserTab) -> List<Text> { tab.texts(css(".songs li")) }

@@ -30,7 +30,7 @@ pub fn Mistake.words(self) -> Text {
   match self {
     :no_steps => "Write at least one step."
     :only_rests => "A riff can’t be all rests."
-    :wrong_step(number, word, fault) => "Step {number} is wrong: “{word}”. {fault.reason}"
+    :wrong_step(number, word, fault) => "Step {number} ({word}) is wrong. {fault.reason}"
   }
 }
 

@@ -1,4 +1,4 @@
-// The keys, which work anywhere on the page.
+// The keys, which work anywhere on the page but where text is typed.
 import widgets/shortcuts { Command }
 import ../rules/controls { Control }
 import ../rules/pose { Arrow }
@@ -30,6 +30,13 @@ pub fn press(event: KeyEvent) {
   } else if @listener.press(event, commands) is some(arrow) {
     player.move(arrow)
   }
+}
+
+// A text field keeps its presses from `press`. Its releases still get out, for a key that was
+// already down.
+pub fn type_text(event: KeyEvent) {
+  if event.meta { player.let_go() }
+  event.stop_propagation()
 }
 
 pub fn release(event: KeyEvent) {

@@ -13,6 +13,7 @@ const shortest_note = 60ms
 pub table Panel | title: Str {
   learn         | "Learn"
   retune        | "Retune"
+  songbook      | "Songbook"
   help          | "How to play"
 }
 

@@ -5,6 +5,7 @@ import ./blues_notes { BluesNotes }
 import ./help { Help }
 import ./lesson { CurrentLesson, LessonList }
 import ./reed_table { ReedTable, TuningPicker }
+import ./songs { Songbook }
 
 pub view Side() {
   <aside>
@@ -30,6 +31,7 @@ pub view Side() {
           <TuningPicker/>
           <ReedTable/>
         }
+        :songbook => <Songbook/>
         :help => <Help/>
       }
     </tabs.Panel>

@@ -1,6 +1,6 @@
 // Steps and questions that the page's tests share.
 import json
-import test_tabs { BrowserTab, becomes_true, css, open_tab }
+import test_tabs { BrowserTab, becomes_true, css, open_tab, wait }
 import ./rules/harp { Harp }
 import ./sound/mixer { Cue }
 import ./sound/speakers { Speakers }
@@ -105,3 +105,29 @@ pub fn save_riff(tab: BrowserTab, name: Str, text: Str) {
 }
 
 pub fn riff_names(tab: BrowserTab) -> List<Text> { tab.texts(css(".songs li")) }
+
+pub fn prompt(tab: BrowserTab) -> Text { tab.texts(css(".prompt [role=status]")).join("") }
+
+pub fn played(tab: BrowserTab) -> Text { tab.texts(css(".riff .played b")).join(" ") }
+
+pub fn puff(tab: BrowserTab, key: Str) {
+  tab.key_down(key)
+  wait(100ms)
+  tab.key_up(key)
+}
+
+pub fn press_the_ringed_note(tab: BrowserTab) {
+  tab.hover(css(".rung.wanted"))
+  tab.pointer_down()
+  wait(100ms)
+  tab.pointer_up()
+}
+
+pub fn steps(tab: BrowserTab) -> Text { tab.texts(css(".riff b")).join(" ") }
+
+// Chooses a named tuning, and comes back to the songbook.
+pub fn retune_to(tab: BrowserTab, title: Str) {
+  tab.click("Retune")
+  tab.type("Tuning", title)
+  tab.click("Songbook")
+}

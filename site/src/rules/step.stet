@@ -23,6 +23,20 @@ pub fn Step.way(self, harp: Harp) -> Playing? { (try @target).way(harp) }
 
 pub fn Step.is_out_of_reach(self, harp: Harp) -> Bool { not @is_rest() and @way(harp) is none }
 
+// The step that's due once the player has got this far, or the size if there's none. Rests are
+// skipped.
+pub fn next_due(steps: [Step], reached: Size) -> Size {
+  claim min(reached, steps.size) <= result <= steps.size
+  claim every i in reached..result { steps[i].target is none }
+  claim result == steps.size or steps[result].target is not none
+
+  for i in reached..steps.size {
+    if not steps[i].is_rest() { return i }
+  }
+
+  steps.size
+}
+
 // Whether two steps are the same note, however each was written, or the same chord.
 fn Step.sounds_like(self, other: Step) -> Bool {
   one = @target else return false

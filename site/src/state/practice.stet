@@ -1,10 +1,14 @@
-// Which lesson the player is on, how far through it they are, and which ones they've learned.
+// Which lesson or riff the player is on, how far through it they are, and which lessons they've
+// learned.
 import storage
 import widgets/toasts
+import ../rules/hole { Breath }
 import ../rules/lessons { Lesson }
 import ../rules/night
-import ../rules/step
+import ../rules/step { Step }
+import ./editor
 import ./player
+import ./songbook
 import ./workbench
 
 // A note has to last this long to count, so that sliding past it doesn't.
@@ -21,18 +25,32 @@ live saved = storage.slot("learned", List<Lesson>())
 
 pub var panel = Panel.learn
 pub var lesson = next_to_learn() else Lesson.scale
-pub var steps_done = 0
 
-// This is true while the note that has just counted would count again for the next step.
-var needs_new_breath = false
+// The lesson and the riff each keep their place while the other is being played.
+var lesson_place: Size = 0
+var riff_place: Size = 0
+
+// The breath of the note that has just counted, while it would count again for the next step.
+var counted_breath: Breath? = none
 
 pub live hours_passed = night.hours_passed(@saved.value)
 pub live is_dawn = @hours_passed == night.hours_until_dawn
-pub live steps = @lesson.steps()
+
+live riff_steps: List<Step> = songbook.chosen?.steps else []
+live is_on_riff = @panel == :songbook
+live place = if @is_on_riff { @riff_place } else { @lesson_place }
+pub live steps = if @is_on_riff { @riff_steps } else { @lesson.steps() }
+pub live steps_done = step.next_due(@steps, @place)
+pub live out_of_reach = @steps.count(it => it.is_out_of_reach(workbench.tuned))
+pub live has_begun = @place > 0
 pub live is_finished = @steps_done == @steps.size
 
-// What the player is being asked for. The other panels leave them to play as they like.
-pub live wanted = if @panel == :learn { @steps.get(@steps_done)?.target } else { none }
+// The rest of the time, the player is left to play as they like.
+pub live is_teaching =
+  @panel == :learn or (@is_on_riff and songbook.chosen is not none and editor.typed is none)
+
+// What the player is being asked for.
+pub live wanted = if @is_teaching { @steps.get(@steps_done)?.target } else { none }
 pub live hint = @wanted?.way(workbench.tuned)
 
 live is_on_target = @wanted?.is_met_by(workbench.tuned, player.own) else false
@@ -49,7 +67,29 @@ pub fn open(panel: Panel) {
 pub fn begin(lesson: Lesson) {
   open(:learn)
   @lesson = lesson
-  @steps_done = 0
+  start_over()
+}
+
+pub fn begin_riff(id: Str) {
+  songbook.choose(id)
+  start_over()
+}
+
+pub fn start_over() {
+  player.perform.stop()
+  go_to(0)
+}
+
+fn go_to(place: Size) {
+  if @is_on_riff { @riff_place = place } else { @lesson_place = place }
+}
+
+// A riff may also be changed or deleted in another tab.
+task start_changed_riff_over {
+  restart on songbook.chosen_id, @riff_steps
+
+  @riff_place = 0
+  if @is_on_riff { player.perform.stop() }
 }
 
 pub action start_another_night() {
@@ -64,20 +104,29 @@ pub action start_another_night() {
 
 pub fn demonstrate() { player.perform(step.demonstration(@steps, workbench.tuned)) }
 
-task count_step {
-  run while @is_on_target and not @needs_new_breath
-  restart on @lesson, @steps_done
+// A demonstration is worked out for one tuning, and would play wrong notes in another. An Undo or
+// another tab can retune while it plays.
+task end_stale_demonstration {
+  restart on workbench.tuned, editor.typed is none
 
-  await sleep(shortest_note)
-  @steps_done += 1
-  @needs_new_breath = @is_on_target
-  if @is_finished { learn(@lesson) }
+  if player.shown_step is not none { player.perform.stop() }
 }
 
-task notice_new_breath {
-  run while @needs_new_breath and not @is_on_target
+task count_step {
+  run while @is_on_target and @counted_breath is none
+  restart on @steps, @steps_done
 
-  @needs_new_breath = false
+  await sleep(shortest_note)
+  go_to(@steps_done + 1)
+  @counted_breath = if @is_on_target { player.own.breath } else { none }
+  if @is_finished and not @is_on_riff { learn(@lesson) }
+}
+
+// A riff can ask for one note on the draw and then on the blow, with no silence between them.
+task notice_new_breath {
+  run while @counted_breath is some(breath) and (not @is_on_target or player.own.breath != breath)
+
+  @counted_breath = none
 }
 
 fn learn(lesson: Lesson) {

@@ -8,10 +8,15 @@ import ../state/practice
 import ../state/workbench
 
 pub view CurrentLesson() {
+  <Card title={practice.lesson.title}><p>{lessons.advice(practice.lesson)}</p></Card>
+}
+
+// The steps that are being taught, whether a lesson's or a riff's.
+pub view Card(title: Str, children: view()) {
   <article>
-    <h2>{practice.lesson.title}</h2>
-    <p>{lessons.advice(practice.lesson)}</p>
-    <ol class="riff" aria-label="Riff">
+    <h2>{title}</h2>
+    children()
+    <ol id="steps" class="riff" aria-label="Riff">
       for i, step in practice.steps key i { <RiffStep index={i} step={step}/> }
     </ol>
     <div class="row">
@@ -20,11 +25,11 @@ pub view CurrentLesson() {
       } else {
         <button on.click={player.perform.stop()}><Icon name={icons.square}/>"Stop"</button>
       }
-      if practice.steps.any(step => step.is_out_of_reach(workbench.tuned)) {
+      if practice.out_of_reach > 0 {
         <button class="primary" on.click={practice.open(:retune)}>"Retune a reed"</button>
       }
-      if practice.steps_done > 0 {
-        <button class="ghost" on.click={practice.begin(practice.lesson)}>"From the top"</button>
+      if practice.has_begun {
+        <button class="ghost" on.click={practice.start_over()}>"From the top"</button>
       }
     </div>
   </article>
@@ -35,7 +40,10 @@ view RiffStep(index: Int, step: Step) {
 
   <li
     class.bend={(way?.pull else 0) > 0}
-    class.played={index < practice.steps_done or index == player.shown_step}
+    class.rest={step.is_rest()}
+    class.played={
+      (practice.has_begun and index < practice.steps_done) or index == player.shown_step
+    }
     aria-current={if index == practice.steps_done { "step" } else { none }}
     data-breath={way?.breath?.name}
   >
@@ -77,7 +85,7 @@ pub view Prompt() {
       if practice.wanted is some(target) {
         "Next: "
         <b data-breath={practice.hint?.breath?.name}>{target.instruction(workbench.tuned)}</b>
-      } else if practice.panel == :learn {
+      } else if practice.is_teaching {
         "You have it!"
       }
     </span>

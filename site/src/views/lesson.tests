@@ -1,26 +1,12 @@
 import json
-import test_tabs { BrowserTab, css, open_blank_tab, open_tab, wait }
-import ../helpers { Listener, lit_rungs, open_bench, point, rung, sounding, three_wide, two_wide }
+import test_tabs { css, open_blank_tab, open_tab, wait }
+import ../helpers {
+  Listener, lit_rungs, open_bench, played, point, press_the_ringed_note, prompt, puff, rung,
+  sounding, three_wide, two_wide,
+}
 import ../sound/speakers { Speakers }
 
 with test_tabs, Speakers = Listener {}
-
-fn prompt(tab: BrowserTab) -> Text { tab.texts(css(".prompt [role=status]")).join("") }
-
-fn played(tab: BrowserTab) -> Text { tab.texts(css(".riff .played b")).join(" ") }
-
-fn puff(tab: BrowserTab, key: Str) {
-  tab.key_down(key)
-  wait(100ms)
-  tab.key_up(key)
-}
-
-fn press_the_ringed_note(tab: BrowserTab) {
-  tab.hover(css(".rung.wanted"))
-  tab.pointer_down()
-  wait(100ms)
-  tab.pointer_up()
-}
 
 test "pressing each ringed note learns the first lesson, which is remembered" {
   set_time_limit(120s)

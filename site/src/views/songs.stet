@@ -1,7 +1,12 @@
 // The Songbook panel.
 import icons { Icon }
+import page
+import ../rules/riff { Riff }
 import ../state/editor
+import ../state/player
+import ../state/practice
 import ../state/songbook
+import ./lesson { Card }
 import ./riff_form { RiffForm }
 
 pub view Songbook() {
@@ -18,8 +23,40 @@ pub view Songbook() {
         <Icon name={icons.plus}/>"New riff"
       </button>
     </div>
+    if songbook.chosen is some(chosen) { <ChosenRiff chosen={chosen}/> }
     <RiffList/>
   }
+}
+
+view ChosenRiff(chosen: Riff) {
+  live followed = player.shown_step else min(practice.steps_done, practice.steps.size - 1)
+
+  task follow_step {
+    restart on @followed, songbook.chosen_id, practice.steps
+
+    loop {
+      await next_draw()
+      center_step(@followed)
+      await Window.wait_for(["resize"])
+    }
+  }
+
+  <Card title={chosen.name}>
+    if practice.out_of_reach > 0 {
+      <p class="unreached">
+        "{practice.out_of_reach.with_noun("note is", "notes are")} out of reach."
+      </p>
+    }
+  </Card>
+}
+
+// Only the list is scrolled, since scrolling the page would move the chart from under a finger.
+fn center_step(index: Int) {
+  list = page.rect("#steps") else return
+  first = page.rect("#steps li") else return
+  step = page.rect("#steps li:nth-child({index + 1})") else return
+  top = step.y - first.y - (list.height - step.height) / 2.0
+  Window.scroll("steps", 0, top.to_int() else return)
 }
 
 view RiffList() {
@@ -27,7 +64,17 @@ view RiffList() {
     <p>"No riffs yet. Type one in from a tab book."</p>
   } else {
     <ol class="songs" aria-label="Riffs">
-      for entry in songbook.newest_first { <li>{entry.riff.name}</li> }
+      for entry in songbook.newest_first {
+        <li>
+          <button
+            class="plain"
+            aria-current={if entry.id == songbook.chosen_id { "true" } else { none }}
+            on.click={practice.begin_riff(entry.id)}
+          >
+            {entry.riff.name}
+          </button>
+        </li>
+      }
     </ol>
   }
 }

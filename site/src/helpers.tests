@@ -131,3 +131,12 @@ pub fn retune_to(tab: BrowserTab, title: Str) {
   tab.type("Tuning", title)
   tab.click("Songbook")
 }
+
+// The tab that Edit shows for a riff.
+pub fn written(tab: BrowserTab, name: Str) -> Text {
+  tab.click(name)
+  tab.click("Edit")
+  text = tab.value("Tab")
+  tab.click("Cancel")
+  text
+}

@@ -1,14 +1,29 @@
 // A riff as it's being typed.
 import unicode
 import ./harp { Harp }
-import ./riff { Steps }
+import ./riff { Riff, Steps }
 import ./tablature { Mistake }
 
-pub data Draft { name: Text = "", tab: Text = "" }
+// The riff that's being edited, as it was when it was opened, and the tuning that was then in use.
+pub data Original { id: Text, riff: Riff, harp: Harp }
+
+pub data Draft { name: Text = "", tab: Text = "", original: Original? = none }
+
+pub fn Draft.of(original: Original) -> Draft {
+  Draft { name: original.riff.name, tab: original.tab(), original }
+}
+
+fn Original.tab(self) -> Text { tablature.write(@riff.steps, @harp) }
 
 pub fn Draft.title(self) -> Text? {
   name = unicode.trim(@name)
   if name.is_empty() { none } else { name }
 }
 
-pub fn Draft.steps(self, in_use: Harp) -> Steps fails Mistake { tablature.read(@tab, in_use) }
+// `stored` is the riff as it's saved now, which another tab may have edited or deleted. Tab that's
+// untouched leaves its steps alone, so that a new name doesn't move a note off its own hole.
+pub fn Draft.steps(self, in_use: Harp, stored: Riff?) -> Steps fails Mistake {
+  original = @original else return tablature.read(@tab, in_use)
+  if @tab == original.tab() { return stored?.steps else original.riff.steps }
+  tablature.read(@tab, original.harp)
+}

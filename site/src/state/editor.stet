@@ -1,5 +1,6 @@
 // The riff that's being typed. It's kept here so that it outlasts a visit to another panel.
-import ../rules/draft { Draft }
+import ../rules/draft { Draft, Original }
+import ../rules/riff { Riff }
 import ./songbook
 import ./workbench
 
@@ -10,6 +11,11 @@ pub var lacks_name = false
 pub var tab_mistake: Text? = none
 
 pub fn start_new() { @typed = Draft {} }
+
+pub fn start_editing() {
+  id = songbook.chosen_id else return
+  @typed = Draft.of(Original { id, riff: songbook.chosen else return, harp: workbench.tuned })
+}
 
 pub fn set_name(name: Str) {
   if edit @typed is some(it) { it.name = name }
@@ -29,11 +35,17 @@ pub fn save() {
   ready = @typed else return
   @lacks_name = ready.title() is none
   @tab_mistake = none
-  steps = ready.steps(workbench.tuned) catch mistake {
+  stored = if ready.original is some(original) { songbook.find(original.id) } else { none }
+  steps = ready.steps(workbench.tuned, stored) catch mistake {
     @tab_mistake = mistake.words()
     return
   }
 
-  songbook.add(ready.title() else return, steps)
+  name = ready.title() else return
+  match ready.original {
+    some(original) => songbook.put(original.id, Riff { ..original.riff, name, steps })
+    none => songbook.add(name, steps)
+  }
+
   close()
 }

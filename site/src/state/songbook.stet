@@ -1,6 +1,7 @@
 // The player's riffs, which are kept between visits.
 import page
 import storage
+import widgets/toasts
 import ../rules/riff { Riff, Steps }
 
 pub data Entry { key id: Text, riff: Riff }
@@ -9,16 +10,34 @@ pub data Entry { key id: Text, riff: Riff }
 live saved = storage.records<Riff>("riffs")
 
 pub var chosen_id: Text? = none
-pub live chosen: Riff? = if @chosen_id is some(id) { @saved.all.get(id) } else { none }
+pub live chosen: Riff? = if @chosen_id is some(id) { find(id) } else { none }
 
 pub live is_loading = @saved.is_loading
+
 pub live newest_first =
   @saved.all.map((id, riff) => Entry { id, riff }).sorted_by(it => (-it.riff.made, it.id[..]))
 
+pub fn find(id: Str) -> Riff? { @saved.all.get(id) }
+
 pub fn choose(id: Str) { @chosen_id = id }
 
-pub fn add(name: Str, steps: Steps) {
-  id = page.uuid()
-  @saved.set(id, Riff(name, steps, Clock.now(), @saved.all.values()))
+pub fn put(id: Str, riff: Riff) {
+  @saved.set(id, riff)
   choose(id)
+}
+
+pub fn add(name: Str, steps: Steps) {
+  put(page.uuid(), Riff(name, steps, Clock.now(), @saved.all.values()))
+}
+
+pub action delete_chosen() {
+  overlap if running
+
+  id = @chosen_id else return
+  deleted = @chosen else return
+  @saved.remove(id)
+  if not await toasts.show_with_button("“{deleted.name}” was deleted.", "Undo") { return }
+
+  // Another tab that was editing it may have saved a newer version since.
+  if find(id) is none { @saved.set(id, deleted) }
 }

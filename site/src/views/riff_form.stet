@@ -1,7 +1,9 @@
 // The name and the tab of a riff that's being typed.
 import ../rules/draft { Draft }
+import ../rules/tunings { Tuning }
 import ../state/editor
 import ../state/keyboard
+import ../state/workbench
 
 pub view RiffForm(typed: Draft) {
   <form aria-label="Riff editor" on.submit={editor.save()}>
@@ -30,6 +32,11 @@ pub view RiffForm(typed: Draft) {
         on.keydown={keyboard.type_text(event)}
       ></textarea>
     </label>
+    if typed.original is some(original) and original.harp != workbench.tuned {
+      <p class="tuning">
+        "This tab is still written for {Tuning.of(original.harp)?.title else "the tuning that it was opened in"}."
+      </p>
+    }
     if editor.tab_mistake is some(words) { <p role="alert">{words}</p> }
     <div class="row">
       <button class="primary">"Save"</button>

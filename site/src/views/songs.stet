@@ -42,6 +42,20 @@ view ChosenRiff(chosen: Riff) {
   }
 
   <Card title={chosen.name}>
+    <div class="row">
+      <button
+        class="small"
+        on.click={
+          editor.start_editing()
+          Window.focus("riff-name")
+        }
+      >
+        <Icon name={icons.pencil}/>"Edit"
+      </button>
+      <button class="small" on.click={songbook.delete_chosen()}>
+        <Icon name={icons.trash}/>"Delete"
+      </button>
+    </div>
     if practice.out_of_reach > 0 {
       <p class="unreached">
         "{practice.out_of_reach.with_noun("note is", "notes are")} out of reach."

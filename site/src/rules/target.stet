@@ -7,6 +7,9 @@ import ./mouth { Mouth }
 import ./notes { Note, semitone }
 import ./playing { Playing }
 
+// A note has to last this long to count, so that sliding past it doesn't.
+pub const shortest_note = 60ms
+
 // A note may be played on any hole that has it, so a tune still works once the reeds are retuned. A
 // chord is asked for by its holes, and may also say how to hold the hands. A written note also
 // remembers the rung that it was typed or recorded on.

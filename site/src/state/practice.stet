@@ -6,13 +6,12 @@ import ../rules/hole { Breath }
 import ../rules/lessons { Lesson }
 import ../rules/night
 import ../rules/step { Step }
+import ../rules/target { shortest_note }
 import ./editor
 import ./player
+import ./recorder
 import ./songbook
 import ./workbench
-
-// A note has to last this long to count, so that sliding past it doesn't.
-const shortest_note = 60ms
 
 pub table Panel | title: Str {
   learn         | "Learn"
@@ -47,7 +46,7 @@ pub live is_finished = @steps_done == @steps.size
 
 // The rest of the time, the player is left to play as they like.
 pub live is_teaching =
-  @panel == :learn or (@is_on_riff and songbook.chosen is not none and editor.typed is none)
+  @panel == :learn or (@is_on_riff and songbook.chosen is not none and editor.typed is none and not recorder.is_recording)
 
 // What the player is being asked for.
 pub live wanted = if @is_teaching { @steps.get(@steps_done)?.target } else { none }
@@ -61,6 +60,7 @@ pub fn next_to_learn() -> Lesson? { Lesson.all.first_where(it => not is_learned(
 
 pub fn open(panel: Panel) {
   player.perform.stop()
+  if panel != :songbook { recorder.stop() }
   @panel = panel
 }
 

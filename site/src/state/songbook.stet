@@ -2,6 +2,7 @@
 import page
 import storage
 import widgets/toasts
+import ../rules/recording
 import ../rules/riff { Riff, Steps }
 
 pub data Entry { key id: Text, riff: Riff }
@@ -29,6 +30,8 @@ pub fn put(id: Str, riff: Riff) {
 pub fn add(name: Str, steps: Steps) {
   put(page.uuid(), Riff(name, steps, Clock.now(), @saved.all.values()))
 }
+
+pub fn add_take(steps: Steps) { add(recording.free_name(@saved.all.values()), steps) }
 
 pub action delete_chosen() {
   overlap if running

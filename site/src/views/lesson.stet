@@ -5,6 +5,7 @@ import ../rules/night
 import ../rules/step { Step }
 import ../state/player
 import ../state/practice
+import ../state/recorder
 import ../state/workbench
 
 pub view CurrentLesson() {
@@ -87,8 +88,15 @@ pub view Prompt() {
         <b data-breath={practice.hint?.breath?.name}>{target.instruction(workbench.tuned)}</b>
       } else if practice.is_teaching {
         "You have it!"
+      } else if recorder.is_recording {
+        <b>"Recording"</b>
       }
     </span>
+    if recorder.is_recording {
+      <button class="primary small" on.click={recorder.stop()}>
+        <Icon name={icons.square}/>"Stop"
+      </button>
+    }
     if practice.panel == :learn
         and practice.is_finished
         and practice.next_to_learn() is some(next) {

@@ -1,4 +1,5 @@
 p { margin: 0; color: var(--faint); }
+.tools p { flex: 1; font-size: 0.8rem; line-height: 1.15; }
 .unreached { color: var(--loss); }
 
 /* It scrolls by itself, so that the riff that's chosen from a long list is still in sight. */

@@ -5,6 +5,7 @@ import ../rules/riff { Riff }
 import ../state/editor
 import ../state/player
 import ../state/practice
+import ../state/recorder
 import ../state/songbook
 import ./lesson { Card }
 import ./riff_form { RiffForm }
@@ -13,7 +14,7 @@ pub view Songbook() {
   if editor.typed is some(typed) {
     <RiffForm typed={typed}/>
   } else if not songbook.is_loading {
-    <div class="row">
+    <div class="row tools">
       <button
         on.click={
           editor.start_new()
@@ -22,6 +23,11 @@ pub view Songbook() {
       >
         <Icon name={icons.plus}/>"New riff"
       </button>
+      if recorder.is_recording {
+        <p>"Play, then press Stop by the harmonica."</p>
+      } else {
+        <button on.click={recorder.start()}><Icon name={icons.circle_dot}/>"Record"</button>
+      }
     </div>
     if songbook.chosen is some(chosen) { <ChosenRiff chosen={chosen}/> }
     <RiffList/>
@@ -75,7 +81,7 @@ fn center_step(index: Int) {
 
 view RiffList() {
   if songbook.newest_first.is_empty() {
-    <p>"No riffs yet. Type one in from a tab book."</p>
+    <p>"No riffs yet. Type one in from a tab book, or record one of your own."</p>
   } else {
     <ol class="songs" aria-label="Riffs">
       for entry in songbook.newest_first {

@@ -1,0 +1,154 @@
+import test_tabs { BrowserTab, css, wait }
+import ../helpers {
+  Listener, open_songbook, played, point, prompt, puff, reopen_songbook, retune_to, riff_names,
+  rung, save_riff, set_tuning, sounding, steps, three_wide, written,
+}
+import ../rules/tunings { Tuning }
+import ../sound/speakers { Speakers }
+
+with test_tabs, Speakers = Listener {}
+
+fn hold(tab: BrowserTab, key: Str, time: Duration) {
+  tab.key_down(key)
+  wait(time)
+  tab.key_up(key)
+}
+
+fn stop_button() -> Text { css(".readout button", text: "Stop") }
+
+test "a take keeps notes, bends, chords and rests, and ends at Stop or on leaving the panel" {
+  tab = open_songbook()
+  tab.click("Record")
+  wait(2s)
+  tab.key_down("d")
+  wait(625ms)
+  tab.key_down("s")
+  wait(415ms)
+  for key in ["d", "s"] { tab.key_up(key) }
+  wait(625ms)
+  point(tab, 2.0, y: three_wide)
+  hold(tab, "f", 1250ms)
+  wait(1s)
+  point(tab, 6.0)
+  hold(tab, "f", 20ms)
+  wait(1s)
+  tab.click(stop_button())
+  expect written(tab, "Take 1") == "−4 −4′:2 . 123:6"
+
+  tab.click("Record")
+  point(tab, 3.0)
+  hold(tab, "f", 80ms)
+  tab.click("Retune")
+  expect tab.count(stop_button()) == 0
+  tab.click("Songbook")
+  expect riff_names(tab) == ["Take 2", "Take 1"] and written(tab, "Take 2") == "3:1"
+
+  tab.click("Record")
+  wait(1s)
+  tab.click(stop_button())
+  reopen_songbook(tab)
+  expect riff_names(tab) == ["Take 2", "Take 1"]
+}
+
+test "slides, blips, cupping and a chord's bend begin no step" {
+  tab = open_songbook()
+  tab.click("Record")
+  point(tab, 3.0, y: rung(0.0))
+  tab.key_down("d")
+  wait(200ms)
+  hold(tab, "a", 200ms)
+  for (depth, time) in [(0.5, 375ms), (1.0, 50ms), (2.0, 625ms)] {
+    point(tab, 3.0, y: rung(depth))
+    wait(time)
+  }
+
+  tab.key_up("d")
+  wait(600ms)
+  hold(tab, "f", 50ms)
+  wait(600ms)
+  point(tab, 2.0, y: three_wide)
+  tab.key_down("d")
+  wait(200ms)
+  for key in ["s", "a"] { hold(tab, key, 200ms) }
+  tab.click(stop_button())
+  tab.key_up("d")
+  expect written(tab, "Take 1") == "−3:4 −3′′ .:6 −123"
+}
+
+test "a fresh breath is a new step, and a note ends when the lungs do" {
+  tab = open_songbook()
+  tab.click("Record")
+  hold(tab, "d", 10s)
+  wait(3s)
+  hold(tab, "f", 625ms)
+  wait(30ms)
+  hold(tab, "f", 625ms)
+  tab.click(stop_button())
+  expect written(tab, "Take 1") == "−4:38 .:24 4 4"
+}
+
+test "Show me isn't recorded, and a riff asks for nothing during a take" {
+  tab = open_songbook()
+  save_riff(tab, "Porch", "4 5 6")
+  tab.click("Show me")
+  tab.click("Record")
+  expect sounding(tab) == "" and prompt(tab) == "Recording" and tab.count(css(".rung.wanted")) == 0
+  tab.click("Show me")
+  wait(700ms)
+  expect sounding(tab) == "blow 5"
+
+  // Pressing the panel's own tab isn't leaving it.
+  tab.click("Songbook")
+  hold(tab, "f", 625ms)
+  expect played(tab) == ""
+  tab.click(stop_button())
+  expect written(tab, "Take 1") == "4"
+}
+
+test "a take keeps the notes that were heard, and has the lowest number that's free" {
+  tab = open_songbook()
+  for name in ["Take 1", "Take 3"] { save_riff(tab, name, "4") }
+  tab.click("Record")
+  point(tab, 5.0)
+  puff(tab, "d")
+  set_tuning(tab, Tuning.country.harp())
+  puff(tab, "d")
+  tab.click(stop_button())
+  expect riff_names(tab) == ["Take 2", "Take 3", "Take 1"] and steps(tab) == "−5′ −5"
+  retune_to(tab, "Richter")
+  expect written(tab, "Take 2") == "−5:1 F♯5:1"
+}
+
+test "the 200th step ends the take, with its whole length" {
+  set_time_limit(240s)
+  tab = open_songbook()
+  tab.click("Record")
+  for i in 0..199 {
+    puff(tab, if i % 2 == 0 { "f" } else { "d" })
+  }
+
+  hold(tab, "d", 625ms)
+  expect tab.count(stop_button()) == 0
+  expect written(tab, "Take 1") == "4:1 −4:1 ".repeat(99) + "4:1 −4"
+}
+
+test "a phone shows Stop with the chart and the pads, and a take doesn't move the chart" {
+  tab = open_songbook()
+  (width, height) = each((390, 844), (320, 844))
+  tab.resize(width, height)
+  tab.scroll_by(css("html"), 0.0, -2000.0)
+  wait(500ms)
+  chart = tab.bounding_box(css(".chart"))
+  tab.click("Record")
+  tab.scroll_by(css("html"), 0.0, -2000.0)
+  wait(500ms)
+  for part in [stop_button(), css(".chart"), css(".pads")] {
+    box = tab.bounding_box(part)
+    expect 0.0 <= box.x <= F64(width) - box.width and 0.0 <= box.y <= F64(height) - box.height
+  }
+
+  expect tab.bounding_box(css(".chart")) == chart
+  puff(tab, "f")
+  tab.click(stop_button())
+  expect riff_names(tab) == ["Take 1"] and tab.bounding_box(css(".chart")) == chart
+}

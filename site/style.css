@@ -72,6 +72,14 @@ aside { grid-area: side; }
   .toasts { --toasts-inset: 8px 8px auto auto; }
 }
 
+/* A phone held sideways has room for just the instrument, so the picture and title come after it.
+   A finger on the instrument doesn't scroll, so a thumb's width is left at each side for that. */
+@media (min-width: 500px) and (max-width: 980px) and (max-height: 500px) {
+  main { grid-template: "stage" auto "masthead" auto "side" 1fr / minmax(0, 1fr); padding-top: 0; }
+  .stage { display: flex; flex-direction: column; padding-inline: 40px; }
+  .view { order: 1; margin-top: 8px; }
+}
+
 /* The look's grays are changed to the night's blues. */
 :is(select, .toast), button:not(.plain, .primary, .ghost, .link, .switch, [role="tab"]) {
   background-color: var(--line);

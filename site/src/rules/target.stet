@@ -49,8 +49,8 @@ pub fn Target.is_met_by(self, harp: Harp, playing: Playing) -> Bool {
   }
 
   match self {
-    :note(_) | :written(_) => playing.tones(harp) is [tone]
-      and notes.heard_as(tone.pitch) == @as_note()
+    :note(_) | :written(_) =>
+      playing.tones(harp) is [tone] and notes.heard_as(tone.pitch) == @as_note()
     :chord(lips, breath, is_cupped) => playing.lips == lips
       and playing.breath == breath
       and (is_cupped is none or is_cupped == playing.is_cupped)

@@ -10,11 +10,16 @@ pub var typed: Draft? = none
 pub var lacks_name = false
 pub var tab_mistake: Text? = none
 
-pub fn start_new() { @typed = Draft {} }
+fn open(draft: Draft) {
+  @typed = draft
+  Window.focus("riff-name")
+}
+
+pub fn start_new() { open(Draft {}) }
 
 pub fn start_editing() {
   id = songbook.chosen_id else return
-  @typed = Draft.of(Original { id, riff: songbook.chosen else return, harp: workbench.tuned })
+  open(Draft.of(Original { id, riff: songbook.chosen else return, harp: workbench.tuned }))
 }
 
 pub fn set_name(name: Str) {
@@ -29,6 +34,7 @@ pub fn close() {
   @typed = none
   @lacks_name = false
   @tab_mistake = none
+  Window.focus("new-riff")
 }
 
 pub fn save() {

@@ -25,6 +25,7 @@ test "Edit names a note that's out of reach, and Cancel leaves the riff as it wa
   tab.type("Name", "Attic")
   tab.type("Tab", "4")
   tab.click("Cancel")
+  expect tab.is_focused("New riff")
   retune_to(tab, "Richter")
   expect steps(tab) == "−5 −2 3 −3 −45" and riff_names(tab) == ["Porch"]
 }

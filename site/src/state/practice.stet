@@ -45,8 +45,11 @@ pub live has_begun = @place > 0
 pub live is_finished = @steps_done == @steps.size
 
 // The rest of the time, the player is left to play as they like.
-pub live is_teaching =
-  @panel == :learn or (@is_on_riff and songbook.chosen is not none and editor.typed is none and not recorder.is_recording)
+pub live is_teaching = @panel == :learn
+  or (@is_on_riff
+    and songbook.chosen is not none
+    and editor.typed is none
+    and not recorder.is_recording)
 
 // What the player is being asked for.
 pub live wanted = if @is_teaching { @steps.get(@steps_done)?.target } else { none }

@@ -19,6 +19,7 @@ fn stop_button() -> Text { css(".readout button", text: "Stop") }
 test "a take keeps notes, bends, chords and rests, and ends at Stop or on leaving the panel" {
   tab = open_songbook()
   tab.click("Record")
+  expect tab.is_focused("Record")
   wait(2s)
   tab.key_down("d")
   wait(625ms)
@@ -101,6 +102,9 @@ test "Show me isn't recorded, and a riff asks for nothing during a take" {
   tab.click("Songbook")
   hold(tab, "f", 625ms)
   expect played(tab) == ""
+
+  // Nor does Record start the take over.
+  tab.press_in("Record", "enter")
   tab.click(stop_button())
   expect written(tab, "Take 1") == "4"
 }

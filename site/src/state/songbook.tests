@@ -32,6 +32,7 @@ test "Delete can be undone for ten seconds, and takes just one of two riffs that
   save_riff(tab, "Porch", "4")
   save_riff(tab, "Porch", "5")
   tab.click("Delete")
+  expect tab.is_focused("New riff")
   wait(9900ms)
   tab.click("Undo")
   expect riff_names(tab) == ["Porch", "Porch"] and steps(tab) == "5"

@@ -46,7 +46,7 @@ test "a blank name is refused, and each refusal goes once it's mended" {
   expect tab.texts(role(:alert)) == ["Give the riff a name."] and tab.value("Tab") == "4"
   tab.type("Name", "Porch")
   tab.press("enter")
-  expect riff_names(tab) == ["Porch"]
+  expect riff_names(tab) == ["Porch"] and tab.is_focused("New riff")
 }
 
 test "changing panels keeps the text, and a new riff is read in the tuning in use at Save" {

@@ -15,19 +15,14 @@ pub view Songbook() {
     <RiffForm typed={typed}/>
   } else if not songbook.is_loading {
     <div class="row tools">
-      <button
-        on.click={
-          editor.start_new()
-          Window.focus("riff-name")
-        }
-      >
+      <button id="new-riff" on.click={editor.start_new()}>
         <Icon name={icons.plus}/>"New riff"
       </button>
-      if recorder.is_recording {
-        <p>"Play, then press Stop by the harmonica."</p>
-      } else {
-        <button on.click={recorder.start()}><Icon name={icons.circle_dot}/>"Record"</button>
-      }
+      // It isn't disabled outright, since it would lose the focus.
+      <button aria-disabled={recorder.is_recording} on.click={recorder.start()}>
+        <Icon name={icons.circle_dot}/>"Record"
+      </button>
+      if recorder.is_recording { <p>"Stop is by the harmonica."</p> }
     </div>
     if songbook.chosen is some(chosen) { <ChosenRiff chosen={chosen}/> }
     <RiffList/>
@@ -49,16 +44,16 @@ view ChosenRiff(chosen: Riff) {
 
   <Card title={chosen.name}>
     <div class="row">
+      <button class="small" on.click={editor.start_editing()}>
+        <Icon name={icons.pencil}/>"Edit"
+      </button>
       <button
         class="small"
         on.click={
-          editor.start_editing()
-          Window.focus("riff-name")
+          songbook.delete_chosen()
+          Window.focus("new-riff")
         }
       >
-        <Icon name={icons.pencil}/>"Edit"
-      </button>
-      <button class="small" on.click={songbook.delete_chosen()}>
         <Icon name={icons.trash}/>"Delete"
       </button>
     </div>

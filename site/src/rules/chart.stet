@@ -87,15 +87,24 @@ pub spec fn bends_least(harp: Harp, rung: Rung, last: Int) -> Bool {
   }
 }
 
+// Whether no lower hole plays a rung's note with as little bending.
+pub spec fn is_lowest(harp: Harp, rung: Rung) -> Bool {
+  every number in 1..rung.hole { bend_needed(harp.hole(number), rung.note) != rung.bend }
+}
+
 // The way to play a note that takes the least bending, and then the one on the lowest hole.
 pub fn way_to_play(harp: Harp, note: Note) -> Rung? {
   claim (result is not none) == spans(harp, note)
   claim if result is some(rung) { plays(harp, rung, note) and bends_least(harp, rung, 10) }
+  claim if result is some(rung) { is_lowest(harp, rung) }
 
   var best: Rung? = none
   for number in 1..=hole_count {
     invariant if best is some(rung) {
-      spans(harp, note) and plays(harp, rung, note) and bends_least(harp, rung, number - 1)
+      spans(harp, note)
+        and plays(harp, rung, note)
+        and bends_least(harp, rung, number - 1)
+        and is_lowest(harp, rung)
     } else {
       every earlier in 1..number { bend_needed(harp.hole(earlier), note) is none }
     }
@@ -109,7 +118,7 @@ pub fn way_to_play(harp: Harp, note: Note) -> Rung? {
 
 fn rung_for(harp: Harp, number: HoleNumber, note: Note) -> Rung? {
   claim result?.bend == bend_needed(harp.hole(number), note)
-  claim if result is some(rung) { plays(harp, rung, note) }
+  claim if result is some(rung) { plays(harp, rung, note) and rung.hole == number }
 
   ladder(harp, number).first_where(rung => rung.note == note)
 }

@@ -27,3 +27,22 @@ pub fn Draft.steps(self, in_use: Harp, stored: Riff?) -> Steps fails Mistake {
   if @tab == original.tab() { return stored?.steps else original.riff.steps }
   tablature.read(@tab, original.harp)
 }
+
+// The harm would be a riff that changes, or is refused, just for having been opened.
+pub proof fn untouched_tab_changes_nothing(
+  original: Original,
+  name: Text,
+  in_use: Harp,
+  stored: Riff?,
+) {
+  spec renamed = Draft { ..Draft.of(original), name }
+  claim renamed.steps(in_use, stored) returns steps and steps == (stored else original.riff).steps
+}
+
+pub proof fn retuning_changes_no_edit(draft: Draft, before: Harp, after: Harp, stored: Riff?) {
+  require draft.original is not none
+
+  claim if draft.steps(before, stored) returns steps {
+    draft.steps(after, stored) returns again and again == steps
+  }
+}

@@ -1,4 +1,5 @@
 // The steps that lessons and riffs are made of, and how the traveler plays them.
+import ./chart
 import ./harp { Harp }
 import ./mouth { Mouth }
 import ./playing { Gesture, Playing }
@@ -43,8 +44,43 @@ fn Step.sounds_like(self, other: Step) -> Bool {
   one == other.target or (one.as_note() is some(note) and other.target?.as_note() == note)
 }
 
+// Whether this sounds a step's note alone and exactly in tune, or its chord's holes with no bend.
+// Only a rest, or a note that's out of reach, is silent.
+spec fn is_faithful(playing: Playing, step: Step, harp: Harp) -> Bool {
+  match step.target {
+    none => playing.breath is none
+    some(:note(note)) => sounds_note(playing, note, harp)
+    some(:written(rung)) => sounds_note(playing, rung.note, harp)
+    some(:chord(lips, breath, _)) =>
+      playing.lips == lips and playing.breath == breath and playing.pull == 0
+  }
+}
+
+spec fn sounds_note(playing: Playing, note: Int, harp: Harp) -> Bool {
+  match playing.breath {
+    none => not chart.spans(harp, note)
+    some(breath) => playing.lips.first == playing.lips.last
+      and harp.hole(playing.lips.first).pitch(breath, playing.pull) == note * 100
+  }
+}
+
 // The steps as the traveler would play them. A note that's out of reach is left as a rest.
 pub fn demonstration(steps: [Step], harp: Harp) -> List<Gesture> {
+  // Each gesture plays its step, unless it's the short break before one that comes again.
+  claim every gesture in result {
+    gesture.step is some(i)
+      and 0 <= i < steps.size
+      and (is_faithful(gesture.playing, steps[i], harp)
+        or (gesture.playing.breath is none and gesture.length == 60ms))
+  }
+
+  // No step is left out, or taken out of turn.
+  claim every i, step in steps {
+    result.any(it => it.step == i and is_faithful(it.playing, step, harp) and it.length > 60ms)
+  }
+
+  claim every i in 1..result.size { (result[i - 1].step else 0) <= (result[i].step else 0) }
+
   var gestures = List<Gesture>(), playing = Playing { lips: Mouth { first: 4, last: 4 } }
   for i, step in steps {
     rest = Playing { ..playing, breath: none }

@@ -34,7 +34,22 @@ pub fn Mistake.words(self) -> Text {
   }
 }
 
+// Whether a bend is on its hole's ladder, a name is from A♭3 to E7, and a chord has several holes.
+spec fn is_allowed(target: Target, harp: Harp) -> Bool {
+  match target {
+    :written(rung) => chart.ladder(harp, rung.hole).has(rung)
+    :note(note) => 56 <= note <= 100
+    :chord(lips, _, is_cupped) => lips.first < lips.last and is_cupped is none
+  }
+}
+
 pub fn read(tab: Str, harp: Harp) -> Steps fails Mistake {
+  claim if succeeds {
+    every step in result {
+      if step.target is some(target) { is_allowed(target, harp) }
+    }
+  }
+
   var steps = List<Step>()
   for i, word in unicode.words(tab) {
     if i == max_steps { fail Mistake.wrong_step(i + 1, word, :one_too_many) }
@@ -55,6 +70,8 @@ fn read_step(word: Str, harp: Harp) -> Step fails Fault {
 }
 
 fn read_target(sound: Str, harp: Harp) -> Target fails Fault {
+  claim if succeeds { is_allowed(result, harp) }
+
   if read_name(sound) is some(note) {
     if not (lowest <= note <= highest) { fail Fault.out_of_range }
     return :note(note)

@@ -16,6 +16,9 @@ pub const shortest_note = 60ms
 pub type Target = note(Note) | written(Rung) | chord(lips: Mouth, breath: Breath, is_cupped: Bool?)
 
 pub fn Target.as_note(self) -> Note? {
+  claim if self is :note(note) { result == note }
+  claim if self is :written(rung) { result == rung.note }
+
   match self {
     :note(note) => note
     :written(rung) => rung.note
@@ -25,6 +28,17 @@ pub fn Target.as_note(self) -> Note? {
 
 // Where a note is played: as it was written if that still gives it, or else in the easiest way.
 fn Target.rung(self, harp: Harp) -> Rung? {
+  claim (result is not none) == (@as_note() is some(note) and chart.spans(harp, note))
+  claim if result is some(rung) {
+    rung.note == @as_note() and chart.plays(harp, rung, rung.note)
+  }
+
+  claim if self is :written(rung) and chart.ladder(harp, rung.hole).has(rung) {
+    result == rung
+  } else if result is some(rung) {
+    chart.bends_least(harp, rung, 10) and chart.is_lowest(harp, rung)
+  }
+
   if self is :written(rung) and chart.ladder(harp, rung.hole).has(rung) { return rung }
   chart.way_to_play(harp, try @as_note())
 }
@@ -62,6 +76,9 @@ pub fn Target.way(self, harp: Harp) -> Playing? {
   // A player who does as they're shown is never stuck.
   claim if result is some(playing) { @is_met_by(harp, playing) }
   claim (result is none) == (@as_note() is some(note) and not chart.spans(harp, note))
+  claim if @rung(harp) is some(rung) {
+    result is some(playing) and playing.lips.width() == 1 and playing.uses_rung(rung)
+  }
 
   match self {
     :note(_) | :written(_) => {

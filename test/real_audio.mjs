@@ -77,6 +77,22 @@ const click = label => eventually(
   `one ${label} button`,
 );
 
+// Opens the form for a new riff, and fills it in.
+async function typeRiff(name, tab) {
+  await click("New riff");
+  for (const [field, text] of [["input", name], ["textarea", tab]]) {
+    await eventually(`document.querySelector("form ${field}")?.focus() ?? document.activeElement.localName`,
+      focused => focused === field, `the riff's ${field}`);
+    await call("Input.insertText", { text });
+  }
+}
+
+const listsRiffs = names => eventually(
+  `[...document.querySelectorAll(".songs li")].map(riff => riff.textContent).sort().join()`,
+  listed => listed === names,
+  names,
+);
+
 // This runs in the page. `loudest` gives the loudest frequency in the harmonica's range, or 0 for
 // none, and `level` gives the decibels at one frequency.
 function tapTheSpeakers() {
@@ -123,13 +139,20 @@ const hearThirdHarmonic = (hertz, isRight, what) => eventually(
   what,
 );
 
-try {
+// Later calls go to the new tab.
+async function openTab() {
+  sessionId = undefined;
   const { targetId } = await call("Target.createTarget", { url: "about:blank" });
   ({ sessionId } = await call("Target.attachToTarget", { targetId, flatten: true }));
   await call("Page.enable");
   await call("Page.addScriptToEvaluateOnNewDocument", { source: `(${tapTheSpeakers})()` });
   await call("Page.navigate", { url: `http://127.0.0.1:${server.address().port}/` });
   await eventually("document.querySelectorAll('.hole').length", count => count === 10, "ten holes");
+  return sessionId;
+}
+
+try {
+  const firstTab = await openTab();
 
   // The mouth starts on hole 4, which draws a D, bends to a D flat and blows a C.
   await key("keyDown", "d");
@@ -182,6 +205,38 @@ try {
   await touch("touchEnd", second);
   await sleep(500);
   assert.equal(await ask("loudest()"), 0);
+
+  // The longest riff there can be is shown at its own pitches, though hole 4 has been retuned.
+  await click("Songbook");
+  await typeRiff("Long", "D5:6 .:6 -3':6 " + "-78910:99 ".repeat(197));
+  await click("Save");
+  await click("Show me");
+  for (const hertz of [587.3, 0, 466.2]) await hear(hertz);
+
+  // A take is timed by the real clock.
+  await click("Record");
+  await key("keyDown", "f");
+  await hear(784.0);
+  await key("keyUp", "f");
+  await click("Stop");
+  await listsRiffs("Long,Take 1");
+
+  // Two tabs save at one instant, before either can hear of the other.
+  await typeRiff("One", "4");
+  const secondTab = await openTab();
+  await click("Songbook");
+  await typeRiff("Two", "5");
+  const instant = Date.now() + 2500;
+  for (sessionId of [firstTab, secondTab]) {
+    await ask(`setTimeout(() => {
+      while (Date.now() < ${instant});
+      document.querySelector("form").requestSubmit();
+    }, 500)`);
+  }
+  for (sessionId of [firstTab, secondTab]) await listsRiffs("Long,One,Take 1,Two");
+  await openTab();
+  await click("Songbook");
+  await listsRiffs("Long,One,Take 1,Two");
 } finally {
   sessionId = undefined;
   call("Browser.close");

@@ -122,6 +122,24 @@ Retuning and the lessons:
   way of playing that it finds for each (`Target`). Putting that way into words and ringing it on the
   chart are only tested.
 
+The songbook:
+
+- **Show me plays each note of a riff alone and at its saved pitch, and rests exactly if it's out of
+  reach.** Chords keep their holes, and no step is left out or out of turn (`step.demonstration`).
+  Its rhythm is only tested, and so is its stopping if the tuning changes.
+- A note stays on the rung that it was written on while that's on the chart with the same note.
+  Otherwise it takes the least bend, and then the lowest hole (`Target.rung`).
+- **Tab that's saved untouched is never refused, and changes no step** (`draft`). Retuning while you
+  edit doesn't change the steps that Save reads. That the steps you leave alone in a changed tab read
+  back the same is only tested.
+- Saved tab has 1 to 200 steps, not all rests, with every bend on its ladder and every name from A♭3
+  to E7 (`tablature.read`). What each mark means, and what's refused, are only tested.
+- The step that's due is the next one that isn't a rest (`step.next_due`).
+- The recorder hears a note exactly when a lesson would accept one, on the hole that it's played on.
+  A take has at most 200 steps, doesn't open with a rest, and gives no riff only if it's empty. A time
+  rounds to the nearest third of a beat, 99 at most, and the name is the lowest that's free among the
+  riffs that the tab knows of (`recording`). When each step begins and ends is only tested.
+
 ### Only tested
 
 The proofs stop at the pitch that a reed is set to, and at the values that the page is given to draw.
@@ -140,9 +158,14 @@ functions.
   hole, and the readout, the blues notes, the lessons and what's saved. Its timers, for the lungs and
   the lessons, are only tested too, and so is Undo. Four fingers at once, and two tabs that retune in
   turn, are compared with plain models.
+- **Keeping riffs.** Each is stored under its own key, so that saving or deleting one writes no other.
+  Two tabs that save, edit, delete and undo are compared with a plain list, and test/real_audio.mjs
+  has two save at the same instant. Tests also write and read back every rung, note and chord in 81
+  tunings, and type, practice and record 200 steps.
 - **The layout.** Tests watch all the table's buttons through extreme tunings, in eight windows from
-  320 to 1920 pixels wide, at the browser's usual size of text.
-- **The notes** of the factory's tuning, the named tunings and the riffs.
+  320 to 1920 pixels wide, at the browser's usual size of text. A phone held sideways is tried in
+  four sizes, from 360 pixels tall.
+- **The notes** of the factory's tuning, the named tunings and the lessons.
 
 A saved tuning is checked when it's loaded, and one that's out of range gives way to the factory's.
 
@@ -187,6 +210,27 @@ A saved tuning is checked when it's loaded, and one that's out of range gives wa
 - Undoing **Ride another night** leaves you on the first lesson.
 - The 4 pixels of wobble are measured in a straight line, and apply only to a press on a rung.
 - The blues notes are counted from C4 to C7, along with any beyond that a retuned reed reaches.
+- On a phone held sideways, the picture and the title come after the instrument, which leaves room at
+  each side to scroll by.
+- Turning the breath round counts as a fresh breath, for a note that both breaths have.
+- Show me stops if an Undo or another tab changes the tuning.
+
+In the songbook:
+
+- A riff that has just been saved or recorded is chosen. Editing it or undoing its Delete keeps its
+  place in the list, and changing its steps starts it from the top.
+- A note's letter is a capital. `↓2` may stand for any bend, but can't be mixed with ticks.
+- Changing a riff's tab makes the holes in the box the ones that you wrote. Changing just its name
+  keeps the holes that it had.
+- If two tabs change one riff, the later Save wins. Saving a riff that another tab has deleted brings
+  it back.
+- The count of notes out of reach counts each time that one comes.
+- A long riff's list follows Show me, and then goes back to the step that's due.
+- A riff asks for nothing while you type or record.
+- A take's 200th step keeps its whole length, so the take ends when that step does. Rests count as
+  steps, and so a full take may end with one. A sound that's too short to be a step doesn't split a
+  rest.
+- Text that hasn't been saved, and a take that hasn't ended, are lost if the page is closed.
 
 ## The code
 
@@ -197,8 +241,9 @@ controls, and scene/ has the picture.
 The page uses Stet's look, data table, tabs, toasts, tooltips, shortcuts and icons. It leaves these:
 
 - extra/data_table for the chart, which is a surface to play on, with columns of different lengths.
-  The table of reeds does use it.
+  The table of reeds does use it. The list of riffs is just their names.
+- extra/code_view's field for the box of tab, since its lines don't wrap and it takes the Tab key.
 - widgets/shortcuts for the four held keys, since it doesn't report a key's release. The arrows do
   use it.
 - widgets/dialog and extra/undo. Help is a panel, so that you can play while you read it, and a
-  change that could lose a tuning or the lessons has an Undo in its toast.
+  change that could lose a tuning, the lessons or a riff has an Undo in its toast.

@@ -126,7 +126,8 @@ The songbook:
 
 - **Show me plays each note of a riff alone and at its saved pitch, and rests exactly if it's out of
   reach.** Chords keep their holes, and no step is left out or out of turn (`step.demonstration`).
-  Its rhythm is only tested, and so is its stopping if the tuning changes.
+  Its rhythm is only tested, and so are the 60 ms break between repeats and its stopping if the tuning
+  changes.
 - A note stays on the rung that it was written on while that's on the chart with the same note.
   Otherwise it takes the least bend, and then the lowest hole (`Target.rung`).
 - **Tab that's saved untouched is never refused, and changes no step** (`draft`). Retuning while you

@@ -11,6 +11,14 @@ It's written in Stet, whose pages are experimental. It has been tried only in Ch
     stet test --thorough --scripts
     stet release                      # writes site/dist, which needs https for its sound
 
+## A question for the owner
+
+**Should the vibrato take a note below its hole's lower reed?** Its ticket asks for a dip of 30 cents
+in whatever is played. But nothing here may sound below its hole's lower reed, and the ticket doesn't
+lift that rule. So the rule is kept: **the lower reed itself pulses in loudness only.** In Richter,
+that's blow 1 to 6 and draw 7 to 10. Reeds in unison both count as the lower. Every other note has
+the whole dip, however far it's bent.
+
 ## Playing
 
 | To | Do this |
@@ -20,11 +28,29 @@ It's written in Stet, whose pages are experimental. It has been tried only in Ch
 | Bend | Move down the hole's ladder in the chart, press ↓, or hold **S** for one semitone |
 | Blow or draw | Hold **F** or **D**, or just press a note in the chart |
 | Cup your hands | Hold **A** |
+| Make a long note throb | Hold **V** |
 
-On a touch screen, the four pads stand in for the keys, and you can hold one note and tap another for
+On a touch screen, the five pads stand in for the keys, and you can hold one note and tap another for
 a shake. **Retune** moves any reed, and shows which blues notes that gains and loses. **Bass** adds a
 twelve-bar blues to play over. The tuning in use, your own tuning, the key, the lessons learned and
 your riffs are kept in the browser.
+
+## Vibrato
+
+While **V** or its pad is held, what you play pulses 4.8 times a second, which is three times to each
+of the bass's beats, though not in step with them. In each pulse the pitch dips smoothly by 30 cents
+and comes back, and the loudness dips with it to about 70%. It works on bends, with cupped hands and
+on chords, whose holes pulse together. It starts and stops without a click, and the note is steady
+within a quarter of a second of letting go. It makes no sound without a breath, and uses no extra air.
+
+The readout, the chart, lessons, practice and Record all go by the note that you're holding, and the
+readout ends with ", vibrato". A take doesn't keep it, and Show me never has it.
+
+These must always hold:
+
+- Without Vibrato, everything sounds as it did before there was one.
+- Holding Vibrato never changes which steps a lesson or a riff counts, or what a take records.
+- It never goes sharp, and never takes a note below its hole's lower reed.
 
 ## The songbook
 
@@ -45,8 +71,8 @@ may repeat, but can't be blank. Typing never plays the harmonica.
 60 ms, alone and within 30 cents, and so is a chord that's held as long. A step lasts until the next
 one begins or the sound stops, and silence between steps is a rest. Lengths round to the nearest third
 of a beat, 99 at most. A note or a chord gets at least 1, and a rest that rounds to 0 is dropped.
-**Cupping, slides and a chord's bend aren't kept.** Stop, leaving the panel or the 200th step ends the
-take, and saves it as "Take N", with the lowest N that's free. An empty take saves nothing.
+**Cupping, vibrato, slides and a chord's bend aren't kept.** Stop, leaving the panel or the 200th step
+ends the take, and saves it as "Take N", with the lowest N that's free. An empty take saves nothing.
 
 **Choosing a riff** teaches it like a lesson, and skips its rests when you play. The newest is first
 in the list. Riffs never move the night's clock, and Ride another night leaves them alone.
@@ -191,30 +217,7 @@ A saved tuning is checked when it's loaded, and one that's out of range gives wa
 - A reed that the mouth leaves dies away in 18 ms, and the compartment has a short echo. Neither
   counts as a hole sounding.
 - Lessons accept a bent chord.
-- The four keys go by their place on the keyboard, and are labeled as on a QWERTY one.
-
-## What the brief left open
-
-- The harmonica is in C, in Richter tuning. A reed can be moved four semitones either way, even past
-  its partner, and then the other breath does the bending. There are no overblows.
-- The mouth covers one to four holes. If both breath keys are down, the later one wins.
-- While a list has the focus, the arrows are its own, and so are ← and → on the panels' tabs.
-- Opening a list or the browser's menu lets go of every key, pad and finger, since the page wouldn't
-  hear a release. So does pressing any key but the four while a list has the focus.
-- A new breath waits for the old one's reeds to stop.
-- Cupped hands close less tightly on a high note, so that it's muffled and still plainly heard. A
-  chord goes by its highest note.
-- The lungs last eight seconds either way from rest, and come back within two.
-- A pitch counts as a note within 30 cents. Lessons don't mind rhythm or wrong notes.
-- A reed that takes "Your own" onto a named tuning leaves "Your own" as it was one step before.
-- Toasts show at the top of the window, so that they don't cover the reed that was just tapped.
-- Undoing **Ride another night** leaves you on the first lesson.
-- The 4 pixels of wobble are measured in a straight line, and apply only to a press on a rung.
-- The blues notes are counted from C4 to C7, along with any beyond that a retuned reed reaches.
-- On a phone held sideways, the picture and the title come after the instrument, which leaves room at
-  each side to scroll by.
-- Turning the breath round counts as a fresh breath, for a note that both breaths have.
-- Show me stops if an Undo or another tab changes the tuning.
+- The five keys go by their place on the keyboard, and are labeled as on a QWERTY one.
 
 In the songbook:
 
@@ -232,6 +235,31 @@ In the songbook:
   steps, and so a full take may end with one. A sound that's too short to be a step doesn't split a
   rest.
 - Text that hasn't been saved, and a take that hasn't ended, are lost if the page is closed.
+- Two takes that end at one instant, in two tabs, may share a name.
+- Where the easiest way to a note is a hole whose reeds are in unison, it's the draw.
+
+## What the brief left open
+
+- The harmonica is in C, in Richter tuning. A reed can be moved four semitones either way, even past
+  its partner, and then the other breath does the bending. There are no overblows.
+- The mouth covers one to four holes. If both breath keys are down, the later one wins.
+- While a list has the focus, the arrows are its own, and so are ← and → on the panels' tabs.
+- Opening a list or the browser's menu lets go of every key, pad and finger, since the page wouldn't
+  hear a release. So does pressing any key but the five while a list has the focus.
+- A new breath waits for the old one's reeds to stop.
+- Cupped hands close less tightly on a high note, so that it's muffled and still plainly heard. A
+  chord goes by its highest note.
+- The lungs last eight seconds either way from rest, and come back within two.
+- A pitch counts as a note within 30 cents. Lessons don't mind rhythm or wrong notes.
+- A reed that takes "Your own" onto a named tuning leaves "Your own" as it was one step before.
+- Toasts show at the top of the window, so that they don't cover the reed that was just tapped.
+- Undoing **Ride another night** leaves you on the first lesson.
+- The 4 pixels of wobble are measured in a straight line, and apply only to a press on a rung.
+- The blues notes are counted from C4 to C7, along with any beyond that a retuned reed reaches.
+- On a phone held sideways, the picture and the title come after the instrument, which leaves room at
+  each side to scroll by.
+- Turning the breath round counts as a fresh breath, for a note that both breaths have.
+- Show me stops if an Undo or another tab changes the tuning.
 
 ## The code
 
@@ -244,7 +272,7 @@ The page uses Stet's look, data table, tabs, toasts, tooltips, shortcuts and ico
 - extra/data_table for the chart, which is a surface to play on, with columns of different lengths.
   The table of reeds does use it. The list of riffs is just their names.
 - extra/code_view's field for the box of tab, since its lines don't wrap and it takes the Tab key.
-- widgets/shortcuts for the four held keys, since it doesn't report a key's release. The arrows do
+- widgets/shortcuts for the five held keys, since it doesn't report a key's release. The arrows do
   use it.
 - widgets/dialog and extra/undo. Help is a panel, so that you can play while you read it, and a
   change that could lose a tuning, the lessons or a riff has an Undo in its toast.

@@ -15,6 +15,15 @@ test "a note stays where it was written, for as long as that gives the same note
   expect bent_5.tab(Harp { blow: [0, 0, 0, 0, 3, 0, 0, 0, 0, 0] }) == "−5"
 }
 
+test "on a hole whose reeds are in unison, the easiest way to their note is the draw" {
+  unison = Harp { blow: [0, 0, 0, 2, 0, 0, 0, 0, 0, 0] }
+  expect Step { target: Target.note(74) }.tab(unison) == "−4"
+
+  // A note that was written on the blow stays there.
+  blow_4 = Step { target: Target.written(Rung { hole: 4, breath: :blow, note: 74 }) }
+  expect blow_4.tab(unison) == "4" and blow_4.tab(Harp {}) == "−4"
+}
+
 test "a demonstration keeps time, and breathes between two ways of writing one note" {
   steps = [draw_2, Step { ..blow_3, ticks: 2 }, Step { target: none, ticks: 6 }, blow_3]
   heard = demonstration(steps, Tuning.paddy.harp())

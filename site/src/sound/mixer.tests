@@ -133,3 +133,21 @@ test "no run of cues gives a sample that's out of range" (cues: List<Cue>, is_sl
     expect (left + right).all(sample => sample.abs() <= 1.0)
   }
 }
+
+// These figures were taken before there was a vibrato. Each depends on the wave's exact phase too.
+test "without vibrato, notes, bends, chords and cupped hands sound just as they did" {
+  var mixer = Mixer(rate, resting), heard = List<Text>()
+  for playing in [
+    drawing.playing,
+    Playing { ..drawing.playing, pull: 100 },
+    Playing { lips: Mouth { first: 5, last: 8 }, breath: :blow, is_cupped: true },
+    resting.playing,
+  ] {
+    mixer.cue.playing = playing
+    (left, right) = record(edit mixer, 60)
+    heard.push("{loudness(left).to_fixed(6)} {right[right.size - 1].to_fixed(6)}")
+  }
+
+  expect heard
+    == ["0.153845 -0.366578", "0.182532 -0.020932", "0.208922 -0.055880", "0.057675 -0.000807"]
+}

@@ -24,6 +24,12 @@ pub fn pitch(tuned: Harp, number: Int, breath: Breath, pull: Int) -> Int {
   cents
 }
 
+// A vibrato takes it down by 30 cents more, but never past the lower reed.
+pub fn dip(tuned: Harp, number: Int, breath: Breath, pull: Int) -> Int {
+  lower = 100 * min(reed(tuned, number, :blow), reed(tuned, number, :draw))
+  min(30, pitch(tuned, number, breath, pull) - lower)
+}
+
 pub fn hertz(cents: Int) -> F64 { 261.6256 * (F64(cents - 6000) / 1200.0).exp2() }
 
 pub fn name(note: Int) -> Text {

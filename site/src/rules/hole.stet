@@ -10,6 +10,10 @@ pub fn Breath.opposite(self) -> Breath {
 // How far the player is trying to bend, in cents. A hole may give less.
 pub type Pull = Int where 0 <= it <= 127 * semitone
 
+// How far a vibrato has taken the pitch down, in cents.
+pub const deepest_dip = 30
+pub type Dip = Int where 0 <= it <= deepest_dip
+
 // As on a real harmonica, a bend bottoms out a quarter tone above the lower reed.
 const clearance = semitone / 2
 
@@ -57,6 +61,12 @@ pub fn Hole.pitch(self, breath: Breath, pull: Pull) -> Int {
   gap = (@reed(breath) - @reed(breath.opposite())) * semitone
   room = max(gap - clearance, 0)
   @reed(breath) * semitone - min(pull, room)
+}
+
+// The pitch that the hole sounds partway through a vibrato's pulse. Nothing may pass the lower
+// reed, so that reed can't dip. The deepest bend still leaves room for the whole of one.
+pub fn Hole.dipped_pitch(self, breath: Breath, pull: Pull, dip: Dip) -> Int {
+  max(@pitch(breath, pull) - dip, min(@blow, @draw) * semitone)
 }
 
 // The chart keeps its word: each bend that it lists can be played, exactly in tune.

@@ -7,8 +7,14 @@ pub fn loudness(samples: [F64]) -> F64 {
   (math.sum_of(samples, sample => sample * sample) / F64(samples.size)).sqrt()
 }
 
-// The amplitude at one frequency, through a Hann window.
+// The amplitude at one frequency.
 pub fn strength(samples: [F64], hertz: F64) -> F64 {
+  (real, imaginary) = wave_at(samples, hertz)
+  2.0 * real.hypot(imaginary) / F64(samples.size)
+}
+
+// How much cosine and sine a recording has at one frequency, through a Hann window.
+fn wave_at(samples: [F64], hertz: F64) -> (F64, F64) {
   var real = 0.0, imaginary = 0.0
   for i, sample in samples {
     windowed = sample * (1.0 - (tau * F64(i) / F64(samples.size)).cos())
@@ -16,7 +22,29 @@ pub fn strength(samples: [F64], hertz: F64) -> F64 {
     imaginary += windowed * (tau * hertz * F64(i) / rate).sin()
   }
 
-  2.0 * real.hypot(imaginary) / F64(samples.size)
+  (real, imaginary)
+}
+
+// A note's pitch at one moment, in cents above what was expected, and its amplitude then.
+pub data Reading { cents: F64, level: F64 }
+
+// Follows one note of a recording, with a reading every 10 ms that takes in 50 ms of sound.
+pub fn track(samples: [F64], hertz: F64) -> List<Reading> {
+  List.filled_by(samples.size / 480 - 4, i => {
+    part = samples[480 * i..480 * (i + 5)]
+
+    // A short look finds the note from far off, and a long one isn't misled by the rest of a chord.
+    found = refined(part, refined(part[600..1800], hertz, 48), 480)
+    Reading { cents: 1200.0 * (found / hertz).log2(), level: strength(part[480..1920], found) }
+  })
+}
+
+// Corrects a guess at a note's frequency, by how far its wave turns in `gap` samples.
+fn refined(samples: [F64], guess: F64, gap: Int) -> F64 {
+  (a, b) = wave_at(samples[..samples.size - gap], guess)
+  (c, d) = wave_at(samples[gap..], guess)
+  extra = (b * c - a * d).atan2(a * c + b * d) / tau - guess * F64(gap) / rate
+  guess + (extra - extra.round()) * rate / F64(gap)
 }
 
 // The whole number of hertz in a range at which the recording is strongest.

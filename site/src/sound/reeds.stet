@@ -5,6 +5,7 @@ import ../rules/mouth { Tone }
 import ../rules/notes { semitone }
 import ../rules/playing { Playing }
 import ./filter { Filter, Noise, ease }
+import ./vibrato { Vibrato }
 import ./voice { Voice }
 
 // How long the tongue and the hands take to move, in seconds.
@@ -23,6 +24,7 @@ pub type Reeds {
   voices: List<Voice>,
   flow: Breath = :draw,
   pull: F64 = 0.0,
+  vibrato: Vibrato = Vibrato(),
   cup: F64 = 0.0,
   closed_hands: F64 = tightest_hands,
   gain: F64 = 0.0,
@@ -61,7 +63,7 @@ spec fn Reeds.voice_follows(self, number: HoleNumber, harp: Harp, playing: Playi
   if playing.breath == @flow and playing.lips.first <= number <= playing.lips.last {
     voice.has_air
       and voice.breath == @flow
-      and voice.pitch == harp.hole(number).pitch(@flow, @pull_so_far())
+      and voice.pitch == harp.hole(number).dipped_pitch(@flow, @pull_so_far(), @vibrato.dip())
   } else {
     not voice.has_air
   }
@@ -91,6 +93,7 @@ pub fn Reeds.fill(edit self, edit block: [F64], harp: Harp, playing: Playing) {
   }
 
   elapsed = F64(block.size) / @rate
+  @move_throat(playing, elapsed)
   tones = @follow(harp, playing, elapsed)
   for i, edit voice in @voices {
     invariant every done in 0..i { @voice_follows(done + 1, harp, playing) }
@@ -112,13 +115,24 @@ pub fn Reeds.fill(edit self, edit block: [F64], harp: Harp, playing: Playing) {
   @shape(edit block, playing.lips.width())
 }
 
+// A note that follows a rest starts at the top of a pulse, and owes nothing to an earlier one.
+fn Reeds.move_throat(edit self, playing: Playing, elapsed: F64) {
+  is_pulsing = playing.has_vibrato and playing.breath is not none
+  if @is_silent() and not is_pulsing { @vibrato = Vibrato() }
+  @vibrato.advance(is_pulsing, elapsed)
+}
+
 // It's the pull that glides and never a pitch, so every pitch on the way comes from the rules. And
 // the air turns round only once every reed has stopped, so a blow never overlaps a draw.
 fn Reeds.follow(edit self, harp: Harp, playing: Playing, elapsed: F64) -> List<Tone> {
   claim identical(@voices, old @voices)
   claim if old @is_silent() { @has_caught_up(playing) }
   claim if playing.breath == @flow {
-    result == mouth.tones(harp, playing.lips, @flow, @pull_so_far())
+    result.size == playing.lips.width() and every i, tone in result {
+      tone.hole == playing.lips.first + i
+        and tone.breath == @flow
+        and tone.pitch == harp.hole(tone.hole).dipped_pitch(@flow, @pull_so_far(), @vibrato.dip())
+    }
   } else {
     result.is_empty()
   }
@@ -131,7 +145,10 @@ fn Reeds.follow(edit self, harp: Harp, playing: Playing, elapsed: F64) -> List<T
   }
 
   if playing.breath != @flow { return [] }
-  mouth.tones(harp, playing.lips, @flow, @pull_so_far())
+  (pull, dip) = (@pull_so_far(), @vibrato.dip())
+  mouth.tones(harp, playing.lips, @flow, pull).map(tone => {
+    Tone { ..tone, pitch: harp.hole(tone.hole).dipped_pitch(tone.breath, pull, dip) }
+  })
 }
 
 // The hands close to just under the highest note. Any tighter, and they'd smother the note itself
@@ -145,12 +162,12 @@ fn Reeds.move_hands(edit self, tones: [Tone], is_cupped: Bool, elapsed: F64) {
 
 // Closing the hands sweeps a resonance down through the harmonics, which is the "wah".
 fn Reeds.shape(edit self, edit block: [F64], width: Int) {
-  claim identical((@voices, @flow, @pull), old (@voices, @flow, @pull))
+  claim identical((@voices, @flow, @pull, @vibrato), old (@voices, @flow, @pull, @vibrato))
 
   @hands.tune(open_hands * (@closed_hands / open_hands).pow(@cup), 0.7 + 1.5 * @cup, @rate)
 
   // One breath is shared among the holes, so a chord is only a little louder than a note.
-  gain = (0.26 - 0.11 * @cup) / F64(width).pow(0.4)
+  gain = @vibrato.level() * (0.26 - 0.11 * @cup) / F64(width).pow(0.4)
   for edit sample in block {
     @gain += (gain - @gain) * 100.0 / @rate
     @hiss.feed(@noise.next())

@@ -1,7 +1,7 @@
 // The time that the wheels and the bass both keep. Each beat is split in three, as a shuffle's is.
 
 // A bar lasts 2.5 seconds, which is also how long the car on the screen takes to sway.
-const beats_a_minute = 96.0
+pub const beats_a_minute = 96.0
 
 pub const ticks_a_beat = 3
 pub const ticks_a_bar = 4 * ticks_a_beat

@@ -1,4 +1,4 @@
-// The four things that a player holds down, by a key or by a pad on the screen.
+// The five things that a player holds down, by a key or by a pad on the screen.
 import ./hole { Breath }
 
 // They lie under the left hand, with the breath on the two quickest fingers.
@@ -7,9 +7,10 @@ pub table Control | label: Str | letter: Str | hint: Str {
   bend            | "Bend"     | "S"         | "a semitone down"
   draw            | "Draw"     | "D"         | "breathe in"
   blow            | "Blow"     | "F"         | "breathe out"
+  vibrato         | "Vibrato"  | "V"         | "make it throb"
 }
 
-// Keys go by their place on the keyboard, so that the four stay in a row in any layout.
+// Keys go by their place on the keyboard, so that they stay together in any layout.
 pub fn Control.for_key(code: Str) -> Control? {
   Control.all.first_where(control => code == "Key{control.letter}")
 }
@@ -18,7 +19,7 @@ pub fn Control.breath(self) -> Breath? {
   match self {
     :blow => Breath.blow
     :draw => Breath.draw
-    :cup | :bend => none
+    :cup | :bend | :vibrato => none
   }
 }
 
@@ -47,7 +48,7 @@ pub fn Held.press(edit self, control: Control, holder: Holder) {
   // The later breath wins, but a key that repeats doesn't count as later.
   claim if hold_is_new and control == :blow { @breath() == Breath.blow }
   claim if hold_is_new and control == :draw { @breath() == Breath.draw }
-  claim if not hold_is_new or control is :cup | :bend { @breath() == old @breath() }
+  claim if not hold_is_new or control is :cup | :bend | :vibrato { @breath() == old @breath() }
 
   hold = Hold { control, holder }
   if not @holds.has(hold) { @holds.push(hold) }

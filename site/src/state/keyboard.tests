@@ -102,6 +102,22 @@ test "leaving the tab lets go of every key" {
   expect sounding(tab) == ""
 }
 
+test "leaving the tab lets go of the vibrato, so the next note is steady" {
+  tab = open_tab("/")
+  tab.key_down("v")
+  expect Speakers.cue?.playing.has_vibrato == true
+  tab.hide()
+  tab.show()
+  tab.key_down("d")
+  expect sounding(tab) == "draw 4" and Speakers.cue?.playing.has_vibrato == false
+}
+
+test "How to play tells of the vibrato" {
+  tab = open_tab("/")
+  tab.click("How to play")
+  expect tab.has_text(css("aside"), "Hold V for a throat vibrato")
+}
+
 test "a key that's let go while the list of tunings is open doesn't drone on" {
   tab = open_bench()
   _ = tab.bounding_box("Tuning")  // This takes the test to Chromium, where the list really opens.
@@ -121,11 +137,11 @@ test "nothing is held once any list has been opened, in any way" {
   expect tab.count(css("select")) == lists.size
   for list in lists {
     tab.focus(list)
-    for key in ["a", "s", "d"] { tab.key_down(key) }
-    expect tab.count(css(".pad[aria-pressed=true]")) == 3
+    for key in ["a", "s", "d", "v"] { tab.key_down(key) }
+    expect tab.count(css(".pad[aria-pressed=true]")) == 4
     if opener == "click" { tab.click(list) } else { tab.press(opener) }
     expect tab.count(css(".pad[aria-pressed=true]")) == 0 and sounding(tab) == ""
-    for key in ["a", "s", "d"] { tab.key_up(key) }
+    for key in ["a", "s", "d", "v"] { tab.key_up(key) }
     tab.press("escape")
   }
 }

@@ -34,6 +34,7 @@ pub live own = Playing {
   breath: if @spent_breath is none { @effort } else { none },
   pull: @stance.pull + (if @held.has(:bend) { semitone } else { 0 }),
   is_cupped: @held.has(:cup),
+  has_vibrato: @held.has(:vibrato),
 }
 
 pub live now = @shown?.playing else @own

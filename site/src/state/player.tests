@@ -25,6 +25,18 @@ test "lifting the second finger gives the mouth back to the first" {
   expect sounding(tab) == "" and Speakers.cue?.playing.breath is none
 }
 
+test "a second finger on the Vibrato pad leaves the note to the first" {
+  set_time_limit(120s)
+  (width, height) = each((320, 640), (390, 844))
+  tab = open_tab("/")
+  tab.resize(width, height)
+  tab.finger_down(surface(), along(tab, 4.0), rung(0.0))
+  tab.finger_down("Vibrato", 20.0, 20.0, finger: 2)
+  expect readout(tab) == ["D5 draw 4, vibrato"] and Speakers.cue?.playing.has_vibrato == true
+  tab.finger_up(finger: 2)
+  expect readout(tab) == ["D5 draw 4"] and Speakers.cue?.playing.has_vibrato == false
+}
+
 test "a finger takes over at the place that it has slid to" {
   tab = open_tab("/")
   hold_two_fingers(tab)

@@ -84,7 +84,7 @@ test "a browser that has no sound says so" {
   expect tab.has_text(role(:alert), "wouldn't start the sound")
 }
 
-type Key = a | s | d | f
+type Key = a | s | d | f | v
 type Move = toggle(Key) | arrow(Arrow) | raise(Reed)
 
 // The same seed gives the same moves. They don't wait long enough to run the lungs out.
@@ -95,7 +95,7 @@ fn random_moves(seed: Int) -> List<Move> {
     if i % 6 == 5 {
       Move.raise(reed)
     } else if rng.below(3) == 0 {
-      Move.toggle(Key.all[rng.below(4)])
+      Move.toggle(Key.all[rng.below(5)])
     } else {
       Move.arrow(Arrow.all[rng.below(4)])
     }
@@ -135,6 +135,7 @@ test "whatever the player does, the speakers are asked for just what the screen 
 
     expect sent.harp == tuned
     expect sent.playing.breath == breath and sent.playing.is_cupped == down.has(:a)
+    expect sent.playing.has_vibrato == down.has(:v)
     expect (sounding(tab), lit_rungs(tab)) == plain_screen(tuned, sent.playing)
   }
 }

@@ -14,6 +14,10 @@ pub view Help() {
     " bends by one more semitone, and " <kbd>"A"</kbd> " cups your hands. Pressing a note on the "
     "chart breathes for you, and so does pressing the harmonica."
   </p>
+  <p>
+    "Hold " <kbd>"V"</kbd> " for a throat vibrato, which makes a long note throb. A hole’s lower "
+    "reed can go no lower, so there only the loudness pulses."
+  </p>
   <h2>"Why it bends"</h2>
   <p>
     "Each hole has a blow reed and a draw reed. The higher one can be pulled down toward the lower "

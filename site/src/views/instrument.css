@@ -2,7 +2,7 @@
 
 .surface { container-type: inline-size; margin-inline: var(--overhang); outline: none; cursor: pointer; }
 
-.pads { display: grid; grid-template-columns: repeat(4, 1fr); gap: 8px; margin-top: 20px; }
+.pads { display: grid; grid-template-columns: repeat(5, 1fr); gap: 8px; margin-top: 20px; }
 
 .pad {
   display: flex;
@@ -36,11 +36,12 @@
 .pad[aria-pressed="true"] { background: var(--breath, var(--ink)); color: var(--night); }
 .pad[aria-pressed="true"] small { color: inherit; }
 
-@media (max-width: 1100px) {
+@media (max-width: 1200px) {
   .pad small { display: none; }
 }
 
 @media (max-width: 640px) {
+  .pads { gap: 4px; }
   .pad { height: 64px; }
   .pad kbd { display: none; }
 }

@@ -88,6 +88,25 @@ test "a pad lets go even if the pointer has slid off it" {
   expect sounding(tab) == ""
 }
 
+test "the five pads are in one row, each wide enough for a finger and for its whole label" {
+  set_time_limit(120s)
+  (width, height) = each((320, 640), (390, 844), (641, 360), (981, 800), (1201, 800))
+  tab = open_tab("/")
+  tab.resize(width, height)
+  expect tab.texts(css(".pad strong")) == ["Cup", "Bend", "Draw", "Blow", "Vibrato"]
+  (pads, labels) = (tab.bounding_boxes(css(".pad")), tab.bounding_boxes(css(".pad span")))
+  for i, pad in pads {
+    expect pad.y == pads[0].y and pad.width >= 44.0 and pad.width.is_near(pads[0].width, 0.1)
+    expect pad.x < labels[i].x < pad.x + pad.width - labels[i].width
+
+    // That's the label and its hint, with neither of them wrapped.
+    expect labels[i].height < 36.0
+  }
+
+  expect not tab.overflows_horizontally(css(".pads"))
+    and not tab.overflows_horizontally(css("html"))
+}
+
 test "the browser's own shortcuts don't play a note" {
   tab = open_tab("/")
   tab.key_down("ctrl")

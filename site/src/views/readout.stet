@@ -12,6 +12,7 @@ pub view Readout() {
         <strong>"{caption.pitches(player.tones)} "</strong>
         {caption.place(breath, player.lips)}
         if caption.bend(workbench.tuned, player.tones) is some(bend) { ", {bend}" }
+        if player.now.has_vibrato { ", vibrato" }
       } else {
         match player.spent_breath {
           some(:draw) => "Your lungs are full. Blow, or rest."

@@ -1,5 +1,6 @@
+import sim { always }
 import test_tabs { BrowserTab, css, open_tab, wait }
-import ../helpers { Listener, open_bench, point, rung, sounding, three_wide }
+import ../helpers { Listener, lit_rungs, open_bench, point, rung, sounding, three_wide }
 import ../sound/speakers { Speakers }
 
 with test_tabs, Speakers = Listener {}
@@ -31,6 +32,47 @@ test "a bend is measured from the reed as it's tuned" {
   expect words(tab) == "E♭5 draw 4"
   tab.key_down("s")
   expect words(tab) == "D5 draw 4, bent 1 semitone"
+}
+
+test "with vibrato, the readout and the chart stay on the note that's held" {
+  tab = open_tab("/")
+  for key in ["d", "v"] { tab.key_down(key) }
+  always(
+    () => words(tab) == "D5 draw 4, vibrato" and lit_rungs(tab) == ["draw D5"],
+    () => wait(2500ms),
+  )
+  expect Speakers.cue?.playing.has_vibrato == true and Speakers.cue?.playing.pull == 0
+  tab.key_up("v")
+  expect words(tab) == "D5 draw 4" and Speakers.cue?.playing.has_vibrato == false
+}
+
+test "vibrato comes last in the readout, on a bend, a cupped note or a chord" {
+  tab = open_tab("/")
+  point(tab, 3.0, y: rung(1.0))
+  tab.pointer_down()
+  tab.key_down("v")
+  expect words(tab) == "B♭4 draw 3, bent 1 semitone, vibrato"
+  tab.pointer_up()
+  point(tab, 8.0)
+  for key in ["a", "f"] { tab.key_down(key) }
+  expect words(tab) == "E6 blow 8, vibrato" and Speakers.cue?.playing.is_cupped == true
+  point(tab, 2.0, y: three_wide)
+  tab.key_down("d")
+  expect words(tab) == "D4 G4 B4 draw 1–3, vibrato"
+}
+
+test "vibrato makes no sound by itself, and uses no air" {
+  tab = open_tab("/")
+  tab.key_down("v")
+  wait(2s)
+  expect tab.attribute("Vibrato", "aria-pressed") == "true" and Speakers.cue?.playing.breath is none
+  expect words(tab) == "Press a note, or hold Draw or Blow."
+  expect tab.attribute(css("meter"), "value") == "8000"
+  tab.key_down("d")
+  wait(7950ms)
+  expect words(tab) == "D5 draw 4, vibrato"
+  wait(100ms)
+  expect words(tab) == "Your lungs are full. Blow, or rest."
 }
 
 test "a long draw fills the lungs and falls silent, and a blow makes room again" {

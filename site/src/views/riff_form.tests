@@ -79,6 +79,18 @@ test "typing never plays the harmonica, or moves the mouth, the hands or the ben
   expect sounding(tab) == "draw 4" and Speakers.cue?.playing.pull == 0
 }
 
+test "typing a V never presses the Vibrato pad" {
+  tab = open_songbook()
+  tab.click("New riff")
+  for key in "v i v i d".words() {
+    tab.key_down(key)
+    expect tab.attribute("Vibrato", "aria-pressed") == "false"
+    tab.key_up(key)
+  }
+
+  expect tab.value("Name") == "vivid"
+}
+
 test "a key that was down before typing began is still let go" {
   tab = open_songbook()
   tab.key_down("d")

@@ -112,6 +112,27 @@ function tapTheSpeakers() {
       const peak = Math.max(...heard);
       return peak < -50 ? 0 : heard.indexOf(peak) * step;
     };
+    // The lowest and the highest pitch of a note in the last third of a second, in cents from `hertz`.
+    window.swing = hertz => {
+      const wave = new Float32Array(tap.fftSize);
+      tap.getFloatTimeDomainData(wave);
+      const [turn, size, gap] = [2 * Math.PI * hertz / this.context.sampleRate, 1536, 256];
+      const phaseAt = start => {
+        let [x, y] = [0, 0];
+        for (let i = 0; i < size; i++) {
+          const sample = wave[start + i] * (1 - Math.cos(2 * Math.PI * i / size));
+          x += sample * Math.cos(turn * (start + i));
+          y -= sample * Math.sin(turn * (start + i));
+        }
+        return Math.atan2(y, x);
+      };
+      const cents = [];
+      for (let start = 0; start + gap + size <= wave.length; start += gap) {
+        const gained = phaseAt(start + gap) - phaseAt(start);
+        cents.push(1200 * Math.log2(1 + Math.atan2(Math.sin(gained), Math.cos(gained)) / (gap * turn)));
+      }
+      return JSON.stringify([Math.min(...cents), Math.max(...cents)]);
+    };
     return connect.call(this, target);
   };
 }
@@ -128,6 +149,10 @@ async function eventually(expression, isRight, what) {
 
 const hear = hertz =>
   eventually("window.loudest?.()", heard => Math.abs(heard - hertz) < 4, `${hertz} Hz`);
+
+// The compartment's echo blurs a pitch that moves, so the exact dip is left to vibrato.tests.
+const hearSwing = (hertz, isRight, what) =>
+  eventually(`swing(${hertz})`, heard => isRight(...JSON.parse(heard)), what);
 
 // A note that's this loud, in decibels, is plainly audible.
 const audible = -35;
@@ -157,6 +182,12 @@ try {
   // The mouth starts on hole 4, which draws a D, bends to a D flat and blows a C.
   await key("keyDown", "d");
   await hear(587.3);
+  const isSteady = (low, high) => low > -3 && high < 3;
+  await hearSwing(587.3, isSteady, "a steady note");
+  await key("keyDown", "v");
+  await hearSwing(587.3, (low, high) => low > -40 && low < -20 && Math.abs(high) < 10, "a vibrato");
+  await key("keyUp", "v");
+  await hearSwing(587.3, isSteady, "a note that's steady again");
   await key("keyDown", "s");
   await hear(554.4);
   await key("keyUp", "d");

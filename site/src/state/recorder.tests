@@ -109,6 +109,54 @@ test "Show me isn't recorded, and a riff asks for nothing during a take" {
   expect written(tab, "Take 1") == "4"
 }
 
+test "a take doesn't keep the vibrato, and Show me never has it" {
+  tab = open_songbook()
+  tab.click("Record")
+  tab.key_down("d")
+  wait(300ms)
+  hold(tab, "v", 700ms)
+  wait(250ms)
+  tab.key_up("d")
+  tab.click(stop_button())
+  expect written(tab, "Take 1") == "−4:6"
+
+  tab.key_down("v")
+  tab.click("Show me")
+  for _ in 0..12 {
+    wait(100ms)
+    expect tab.texts(css(".now")) == ["D5 draw 4"] and Speakers.cue?.playing.has_vibrato == false
+  }
+
+  wait(100ms)
+  expect sounding(tab) == "" and tab.attribute("Vibrato", "aria-pressed") == "true"
+}
+
+// The vibrato comes or goes every 20 ms, which is well within the time that a note takes to count.
+fn play_phrase(tab: BrowserTab, uses_vibrato: Bool) {
+  for (keys, pulses) in [("d", 9), ("f", 1), ("", 4), ("d s", 2), ("f", 2)] {
+    for key in keys.words() { tab.key_down(key) }
+    for _ in 0..pulses {
+      if uses_vibrato { hold(tab, "v", 20ms) } else { wait(20ms) }
+      wait(20ms)
+    }
+
+    for key in keys.words() { tab.key_up(key) }
+  }
+}
+
+test "a phrase gives the same take, and counts the same in practice, with vibrato or without" {
+  set_time_limit(120s)
+  uses_vibrato = each(false, true)
+  tab = open_songbook()
+  tab.click("Record")
+  play_phrase(tab, uses_vibrato)
+  tab.click(stop_button())
+  expect written(tab, "Take 1") == "−4:2 .:1 −4′:1 4:1"
+  save_riff(tab, "Porch", "-4 -4' 4 4")
+  play_phrase(tab, uses_vibrato)
+  expect played(tab) == "−4 −4′ 4"
+}
+
 test "a take keeps the notes that were heard, and has the lowest number that's free" {
   tab = open_songbook()
   for name in ["Take 1", "Take 3"] { save_riff(tab, name, "4") }

@@ -187,3 +187,16 @@ test "a long name fits the width of a phone" {
     expect not tab.overflows_horizontally(css(part))
   }
 }
+
+test "with vibrato held throughout, a long note counts once, and a fresh breath counts again" {
+  tab = open_songbook()
+  save_riff(tab, "Porch", "-4 -4 -3'")
+  for key in ["v", "d"] { tab.key_down(key) }
+  wait(2s)
+  tab.key_up("d")
+  expect played(tab) == "−4"
+  puff(tab, "d")
+  expect played(tab) == "−4 −4"
+  press_the_ringed_note(tab)
+  expect prompt(tab) == "You have it!" and Speakers.cue?.playing.has_vibrato == true
+}

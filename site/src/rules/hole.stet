@@ -66,6 +66,14 @@ pub fn Hole.pitch(self, breath: Breath, pull: Pull) -> Int {
 // The pitch that the hole sounds partway through a vibrato's pulse. Nothing may pass the lower
 // reed, so that reed can't dip. The deepest bend still leaves room for the whole of one.
 pub fn Hole.dipped_pitch(self, breath: Breath, pull: Pull, dip: Dip) -> Int {
+  spec held = @pitch(breath, pull)
+
+  // The higher reed has the whole dip, however far it's bent, and the lower one has none.
+  claim result == (if @reed(breath) > @reed(breath.opposite()) { held - dip } else { held })
+
+  // The harms would be to go sharp, to stray from the note, or to pass the lower reed.
+  claim held - 30 <= result <= held and result >= 100 * min(@blow, @draw)
+
   max(@pitch(breath, pull) - dip, min(@blow, @draw) * semitone)
 }
 

@@ -5,7 +5,13 @@ import ./hole { Breath, Pull }
 import ./mouth { Mouth, Tone }
 import ./notes { semitone }
 
-pub data Playing { lips: Mouth, breath: Breath? = none, pull: Pull = 0, is_cupped: Bool = false, has_vibrato: Bool = false }
+pub data Playing {
+  lips: Mouth,
+  breath: Breath? = none,
+  pull: Pull = 0,
+  is_cupped: Bool = false,
+  has_vibrato: Bool = false,
+}
 
 // One thing that the traveler plays unaided. If it's part of a lesson, it says which step.
 pub data Gesture { playing: Playing, length: Duration, step: Int? = none }

@@ -32,6 +32,12 @@ pub fn Sound.of(harp: Harp, playing: Playing) -> Sound {
   }
 }
 
+// Starting or stopping a vibrato never begins or ends a step.
+pub proof fn vibrato_records_the_same(harp: Harp, playing: Playing) {
+  claim Sound.of(harp, Playing { ..playing, has_vibrato: true })
+    == Sound.of(harp, Playing { ..playing, has_vibrato: false })
+}
+
 // A step that has begun and not yet ended. Times are in milliseconds.
 data Begun { target: Target?, at: Int }
 

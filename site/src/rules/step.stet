@@ -74,6 +74,9 @@ pub fn demonstration(steps: [Step], harp: Harp) -> List<Gesture> {
         or (gesture.playing.breath is none and gesture.length == 60ms))
   }
 
+  // The traveler never adds a vibrato.
+  claim every gesture in result { not gesture.playing.has_vibrato }
+
   // No step is left out, or taken out of turn.
   claim every i, step in steps {
     result.any(it => it.step == i and is_faithful(it.playing, step, harp) and it.length > 60ms)

@@ -71,6 +71,12 @@ pub fn Target.is_met_by(self, harp: Harp, playing: Playing) -> Bool {
   }
 }
 
+// Lessons and practice go by the note that's held, whatever the throat is doing.
+pub proof fn vibrato_counts_the_same(target: Target, harp: Harp, playing: Playing) {
+  claim target.is_met_by(harp, Playing { ..playing, has_vibrato: true })
+    == target.is_met_by(harp, Playing { ..playing, has_vibrato: false })
+}
+
 // How to play it on this harmonica, or none if it's out of reach.
 pub fn Target.way(self, harp: Harp) -> Playing? {
   // A player who does as they're shown is never stuck.

@@ -52,6 +52,13 @@ pub fn Mixer.fill(edit self, edit output: [F32]) {
   // The harm would be to hear a bend pass the lower reed that's on the chart.
   claim @reeds.stays_above_lower_reeds(@cue.harp)
 
+  // A vibrato never goes sharp, or more than 30 cents flat. Unless it's asked for, it never touches
+  // a steady note or a new one.
+  claim @reeds.dips_at_most(@cue.harp, 30)
+  claim if not @cue.playing.has_vibrato and old (@reeds.is_steady() or @reeds.is_silent()) {
+    @reeds.is_steady() and @reeds.dips_at_most(@cue.harp, 0)
+  }
+
   // A panic on the audio thread would end the sound until the page was reloaded.
   claim never panics
 

@@ -82,10 +82,23 @@ pub spec fn Reeds.stays_above_lower_reeds(self, harp: Harp) -> Bool {
   }
 }
 
+// Whether each reed that has air is at most `cents` below the pitch that's held, and never above
+// it.
+pub spec fn Reeds.dips_at_most(self, harp: Harp, cents: Int) -> Bool {
+  every number in 1..=10 {
+    voice = @voices[number - 1]
+    not voice.has_air or 0 <= harp.hole(number).pitch(@flow, @pull_so_far()) - voice.pitch <= cents
+  }
+}
+
+// Whether no vibrato is under way, and none takes anything from the loudness.
+pub spec fn Reeds.is_steady(self) -> Bool { @vibrato.is_still() and @vibrato.level() == 1.0 }
+
 // Writes the next block of sound over a silent one.
 pub fn Reeds.fill(edit self, edit block: [F64], harp: Harp, playing: Playing) {
   claim @follows(harp, playing)
   claim if old @is_silent() { @has_caught_up(playing) }
+  claim if not playing.has_vibrato and old (@is_steady() or @is_silent()) { @is_steady() }
 
   // A reed with no air never starts to sound.
   claim every i, voice in @voices {

@@ -110,8 +110,8 @@ The synthesizer (`Mixer.fill`, `Reeds`):
 - Air goes to just the holes under the mouth, or to none while the breath turns round. A reed with
   no air never starts to sound, and a blow never overlaps a draw, even as the old reeds die away.
 - A reed that has air is set to the pitch that the player's tuning gives it, for as much of the bend
-  as has glided in. That's never below its hole's lower reed. A note that starts from silence has its
-  breath and its whole bend at once.
+  as has glided in, less any vibrato's dip. That's never below its hole's lower reed. A note that
+  starts from silence has its breath and its whole bend at once.
 - Making a block of sound never panics.
 
 The controls:
@@ -131,6 +131,17 @@ The controls:
   one wins (`Held`). That the page hears each press and release is only tested, and so is breathing
   by pressing the harmonica itself.
 - The lungs last eight seconds either way from rest, and come back within two (`lungs`).
+
+The vibrato:
+
+- It never takes a reed sharp, or more than 30 cents flat. At any moment, each higher reed that has air
+  dips by the same amount, however far it's bent, and no lower reed dips (`Hole.dipped_pitch`).
+- **Unless it's asked for, it changes neither the pitch nor the level** of a note that's steady or that
+  starts from silence (`Mixer.fill`). That it pulses when it's asked for, and soon stops, is only tested.
+- **It never changes whether a lesson or a riff accepts what's played, or what the recorder hears**
+  (`vibrato_counts_the_same`, `vibrato_records_the_same`). That it leaves their timers alone is only
+  tested.
+- No step of Show me has it (`step.demonstration`). That a held V doesn't reach Show me is only tested.
 
 Retuning and the lessons:
 
@@ -155,7 +166,8 @@ The songbook:
   Its rhythm is only tested, and so are the 60 ms break between repeats and its stopping if the tuning
   changes.
 - A note stays on the rung that it was written on while that's on the chart with the same note.
-  Otherwise it takes the least bend, and then the lowest hole (`Target.rung`).
+  Otherwise it takes the least bend, and then the lowest hole (`Target.rung`). That reeds in unison
+  give the draw is only tested.
 - **Tab that's saved untouched is never refused, and changes no step** (`draft`). Retuning while you
   edit doesn't change the steps that Save reads. That the steps you leave alone in a changed tab read
   back the same is only tested.
@@ -177,9 +189,12 @@ functions.
   notes and bent chords in generated tunings. They check that a bend in the middle of a note arrives,
   that a reed stops in 18 ms, and that cupping muffles the overtones and keeps at least half of the
   level on every hole. The tone has been checked by such measurements, and not by ear.
+- **The vibrato's sound.** Tests follow the pitch and the level through its pulses: their rate, depth
+  and shape on every reed, on bends, cupped and in a chord, and how they start and stop. A phrase
+  without vibrato is compared with figures that were taken before there was one.
 - **The way from the page to the synthesizer.** Tests check that the speakers are asked for what the
-  screen shows. test/real_audio.mjs then plays, retunes, bends and cups the built page in Chromium,
-  by keys and by two fingers, and measures its output.
+  screen shows. test/real_audio.mjs then plays, retunes, bends, cups and pulses the built page in
+  Chromium, by keys and by two fingers, and measures its output.
 - **The page.** Tests play it by pointer, keys and touch, and check that the holes, bands and rungs
   are drawn where the proofs take them to be. They read back the chart for every way to tune each
   hole, and the readout, the blues notes, the lessons and what's saved. Its timers, for the lungs and
@@ -191,7 +206,7 @@ functions.
   tunings, and type, practice and record 200 steps.
 - **The layout.** Tests watch all the table's buttons through extreme tunings, in eight windows from
   320 to 1920 pixels wide, at the browser's usual size of text. A phone held sideways is tried in
-  four sizes, from 360 pixels tall.
+  four sizes, from 360 pixels tall. The five pads are measured in five windows, from 320 pixels wide.
 - **The notes** of the factory's tuning, the named tunings and the lessons.
 
 A saved tuning is checked when it's loaded, and one that's out of range gives way to the factory's.
@@ -260,6 +275,9 @@ In the songbook:
   each side to scroll by.
 - Turning the breath round counts as a fresh breath, for a note that both breaths have.
 - Show me stops if an Undo or another tab changes the tuning.
+- A vibrato starts at the top of a pulse, when V is pressed or a note follows a rest. It keeps its time
+  through a change of hole or of breath, and a pulse that's let go on its way down turns back.
+- The pads show their hints only in a window that's over 1200 pixels wide.
 
 ## The code
 

@@ -57,5 +57,5 @@ ol { margin: 0; padding: 0; list-style: none; }
 .line small { color: var(--blow); }
 
 .prompt { display: flex; align-items: center; gap: 10px; line-height: 1.2; }
-.prompt button { flex: none; }
+.prompt:has(button), .prompt button { flex: none; }
 .prompt b { color: var(--breath, var(--loss)); }

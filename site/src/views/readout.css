@@ -12,7 +12,8 @@ meter::-moz-meter-bar { background: var(--faint); }
 
 @media (max-width: 640px) {
   .readout { gap: 10px; height: 48px; margin-bottom: 24px; font-size: 0.8rem; }
-  label { flex-direction: column; gap: 0; font-size: 0.7rem; }
+  label { flex: none; flex-direction: column; gap: 0; font-size: 0.7rem; }
+  .now { flex-basis: 50%; } /* A long prompt wraps, or it would push the last words behind the hands. */
   .now strong { font-size: 1rem; }
 }
 

@@ -1,6 +1,6 @@
 import sim { always }
 import test_tabs { BrowserTab, css, open_tab, wait }
-import ../helpers { Listener, lit_rungs, open_bench, point, rung, sounding, three_wide }
+import ../helpers { Listener, lit_rungs, open_bench, point, prompt, rung, sounding, three_wide }
 import ../sound/speakers { Speakers }
 
 with test_tabs, Speakers = Listener {}
@@ -59,6 +59,23 @@ test "vibrato comes last in the readout, on a bend, a cupped note or a chord" {
   point(tab, 2.0, y: three_wide)
   tab.key_down("d")
   expect words(tab) == "D4 G4 B4 draw 1–3, vibrato"
+}
+
+test "on a narrow phone, a long prompt leaves room for a bent note with vibrato" {
+  set_time_limit(120s)
+  tab = open_tab("/")
+  tab.resize(each(320, 390), 640)
+  tab.click("The first bend")
+  for key in ["d", "v"] { tab.key_down(key) }
+  wait(100ms)
+  tab.press("left")
+  tab.key_down("s")
+  expect words(tab) == "B♭4 draw 3, bent 1 semitone, vibrato"
+  expect prompt(tab) == "Next: draw 4, bent 1 semitone"
+  line = tab.bounding_box(css(".readout"))
+  for box in tab.bounding_boxes(css(".now, .prompt, meter")) {
+    expect box.height <= line.height and box.x + box.width <= line.x + line.width
+  }
 }
 
 test "vibrato makes no sound by itself, and uses no air" {

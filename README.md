@@ -95,6 +95,9 @@ These must always hold:
 
 ### Proved, for every tuning
 
+The proofs cover the rules themselves. How the page joins them to its keys, fingers, timers, screen
+and storage is only tested, and so is the sound that comes out once a reed's pitch is set.
+
 The brief's three rules:
 
 - **Only adjacent holes under the mouth sound, all in the same breath direction.** Each of those
@@ -109,9 +112,10 @@ The synthesizer (`Mixer.fill`, `Reeds`):
 
 - Air goes to just the holes under the mouth, or to none while the breath turns round. A reed with
   no air never starts to sound, and a blow never overlaps a draw, even as the old reeds die away.
-- A reed that has air is set to the pitch that the player's tuning gives it, for as much of the bend
-  as has glided in, less any vibrato's dip. That's never below its hole's lower reed. A note that
-  starts from silence has its breath and its whole bend at once.
+- A reed that has air takes its pitch from the player's tuning, bend and vibrato, and is never below
+  its hole's lower reed.
+- A note that starts from silence has its breath and its whole bend at once. In unbroken playing, the
+  bend glides from where it was, even on a new hole. That glide is only tested.
 - Making a block of sound never panics.
 
 The controls:
@@ -119,17 +123,17 @@ The controls:
 - The mouth is over the hole under the pointer, apart from a thousandth of a hole at each edge, and
   stays at the end that a drag has passed. Each band of the cover adds a hole (`Pose.at`).
 - Pressing anywhere on a rung plays its note, alone and in tune (`pressing_a_rung_plays_it`), and a
-  wobble changes nothing (`Finger.move_to`). That a wobble is up to 4 pixels is only tested. A pointer
-  that slides is in tune on the middle half of each rung (`the_middle_of_a_rung_plays_it`).
+  wobble changes nothing (`Finger.move_to`). Holding Blow, Draw or Bend can change that note. That a
+  wobble is up to 4 pixels is only tested.
+- A pointer that slides is in tune on the middle half of each rung, if the breath is that rung's
+  (`the_middle_of_a_rung_plays_it`). Sliding never turns the breath round.
 - The fingers that are down keep their order and their breaths, and moving or lifting one leaves the
-  others alone. The latest is the one that's picked for the mouth, and with none down, none is
-  (`Fingers`). That the page hears each finger, and follows the one that's picked, is only tested.
+  others alone. The latest one that's down is picked for the mouth (`Fingers`).
 - ← and → move the mouth by one hole, as far as the ends. ↑ and ↓ widen or narrow it by one hole, or
   take the bend to the next rung of that hole's ladder (`Pose.moved`). On the higher reed, each press
   changes the pitch if it has room to move (`arrows_are_heard_to_bend`).
 - The keys and pads ask for a breath exactly while Blow or Draw is held, and a new press of either
-  one wins (`Held`). That the page hears each press and release is only tested, and so is breathing
-  by pressing the harmonica itself.
+  one wins (`Held`). Breathing by pressing the harmonica itself is only tested.
 - The lungs last eight seconds either way from rest, and come back within two (`lungs`).
 
 The vibrato:
@@ -139,16 +143,15 @@ The vibrato:
 - **Unless it's asked for, it changes neither the pitch nor the level** of a note that's steady or that
   starts from silence (`Mixer.fill`). That it pulses when it's asked for, and soon stops, is only tested.
 - **It never changes whether a lesson or a riff accepts what's played, or what the recorder hears**
-  (`vibrato_counts_the_same`, `vibrato_records_the_same`). That it leaves their timers alone is only
-  tested.
+  (`vibrato_counts_the_same`, `vibrato_records_the_same`).
 - No step of Show me has it (`step.demonstration`). That a held V doesn't reach Show me is only tested.
 
 Retuning and the lessons:
 
 - Retuning moves the reed that's chosen and no other (`Harp.retune`).
 - "Your own" is the latest tuning that was none of the named ones, and choosing from the list never
-  changes it. A change hands it back for an Undo exactly when it replaces it with another, other than
-  by retuning it while it's in use (`Bench.apply`). Saving it and showing the toast are only tested.
+  changes it. Retuning it while it's in use just changes it. Whenever anything else replaces it, the
+  earlier one is handed back for an Undo (`Bench.apply`).
 - A blues note is listed once, and as in reach exactly when it's one of some hole's reeds or lies
   between them. The way that's given for it plays it in tune, with the least bending, and a note that
   has none can't be played at all (`blues.survey`).
@@ -157,14 +160,14 @@ Retuning and the lessons:
 - A lesson accepts a note exactly when it's played alone and within 30 cents. It accepts a chord
   exactly when just its holes sound, with its breath and the hands that it asks for. It accepts the
   way of playing that it finds for each (`Target`). Putting that way into words and ringing it on the
-  chart are only tested.
+  chart are only tested. So are holding a step for 60 ms, and the fresh breath for one that repeats.
 
 The songbook:
 
-- **Show me plays each note of a riff alone and at its saved pitch, and rests exactly if it's out of
+- **Show me aims at each note of a riff, alone and at its saved pitch, and rests exactly if it's out of
   reach.** Chords keep their holes, and no step is left out or out of turn (`step.demonstration`).
-  Its rhythm is only tested, and so are the 60 ms break between repeats and its stopping if the tuning
-  changes.
+  After a different bend, a note is heard to glide to its pitch, in about a tenth of a second. The
+  rhythm is only tested, and so are the 60 ms break between repeats and stopping if the tuning changes.
 - A note stays on the rung that it was written on while that's on the chart with the same note.
   Otherwise it takes the least bend, and then the lowest hole (`Target.rung`). That reeds in unison
   give the draw is only tested.
@@ -174,14 +177,15 @@ The songbook:
 - Saved tab has 1 to 200 steps, not all rests, with every bend on its ladder and every name from A♭3
   to E7 (`tablature.read`). What each mark means, and what's refused, are only tested.
 - The step that's due is the next one that isn't a rest (`step.next_due`).
-- The recorder hears a note exactly when a lesson would accept one, on the hole that it's played on.
-  A take has at most 200 steps, doesn't open with a rest, and gives no riff only if it's empty. A time
-  rounds to the nearest third of a beat, 99 at most, and the name is the lowest that's free among the
-  riffs that the tab knows of (`recording`). When each step begins and ends is only tested.
+- Record hears only what a lesson would accept, and never mistakes a note that's in tune for a slide
+  (`Sound.of`). **That a take holds what you played is only tested:** that each note gets into it, with
+  its hole and its bend, and when each step begins and ends.
+- A take has at most 200 steps, doesn't open with a rest, and gives a riff unless it's empty. A time
+  rounds to the nearest third of a beat, 99 at most. The name is the lowest "Take N" that's free among
+  the riffs that this browser tab knows of (`recording`).
 
 ### Only tested
 
-The proofs stop at the pitch that a reed is set to, and at the values that the page is given to draw.
 Many of the tests compare with site/src/plain.tests, a plain harmonica that uses none of the rules'
 functions.
 
@@ -191,7 +195,8 @@ functions.
   level on every hole. The tone has been checked by such measurements, and not by ear.
 - **The vibrato's sound.** Tests follow the pitch and the level through its pulses: their rate, depth
   and shape on every reed, on bends, cupped and in a chord, and how they start and stop. A phrase
-  without vibrato is compared with figures that were taken before there was one.
+  without vibrato is compared with figures that were taken before there was one. The depth is measured
+  before the compartment's echo, which makes the loudness dip further on some notes and less on others.
 - **The way from the page to the synthesizer.** Tests check that the speakers are asked for what the
   screen shows. test/real_audio.mjs then plays, retunes, bends, cups and pulses the built page in
   Chromium, by keys and by two fingers, and measures its output.

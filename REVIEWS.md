@@ -52,3 +52,56 @@ Nobody listened to it. I tried:
 4. **A slip that's too short to be a step still splits a recorded note.** Record, hold draw 4 for 1,250
    ms, and brush S for 15 ms halfway. The take is `−4 −4`, where one long note would be `−4:6`. Such a
    slip doesn't split a rest. Should it leave a note whole too?
+
+## 2027-01-09, a second review, at 965a55a
+
+Two more bugs, both in layout, and the first can cost a riff. I found no panic, and no break of the
+brief's three rules. The first review's findings still stand, since the code hasn't changed.
+
+I played the released page in Chromium, and measured its output. Touch was emulated, and nobody
+listened. I looked where the first review didn't:
+
+- A tuning and a riff that older builds had saved. Closing the browser or killing it just after a
+  save. A page served without https, which warns that it has no sound and still keeps riffs.
+- A songbook of 500 riffs of 200 steps, which opens in under a second. Long names, a name typed by an
+  input method, and tab with tabs and wide spaces.
+- Sound at five sample rates, from 8 to 192 kHz. The first touch of a visit, and two fingers in turn.
+- The clock: the lungs, four takes of 25 random rungs that each came back exactly, and Show me through
+  200 short steps. That ended on time, or 7% late with the processor slowed four times.
+- Some 4,500 random keys, fingers and clicks, which never lit a wrong hole or left a note on. Double
+  clicks, two mouse buttons, and keys while the focused button is disabled.
+- Larger text, high contrast, and widths from 320 to 1490 pixels.
+
+### Bugs, worst first
+
+1. **On a phone, deleting a riff with a long unbroken name leaves no Undo in reach.**
+   - Input: at 390 by 844, save `-2 -3 4` as `sonny_boy_williamson_help_me_intro_slow`. Tap Delete.
+   - Right: the toast has an Undo that can be tapped, as README.md says. Delete doesn't ask first.
+   - Seen: the toast shows the name and "was deleted", and no button. Undo is off the screen, at 392 to
+     458 pixels across, and neither a swipe nor a pinch brings it in. Ten seconds later the riff is gone
+     for good. The same name with spaces is fine. At 320 wide, 33 characters are enough, and at 1280 a
+     pasted link of 140 does it.
+2. **With larger text, retuning moves the table, and the next click retunes another reed.**
+   - Input: set the browser's font size to 24 pixels. At 1280 by 800, choose Country, and click draw
+     3's + twice without moving the mouse.
+   - Right: draw 3 goes up two semitones. The owner has settled that the table's buttons stay where
+     they are in every layout, though README.md says that only the usual size of text is tested.
+   - Seen: the table jumps 28 pixels after the first click, so draw 3 becomes C5 and draw 4 becomes
+     E♭5. On a phone 360 wide, it jumps with text of 20 pixels. With text of 32 pixels at 1280 wide, it
+     jumps from Richter too, and the chart's rungs overlap and hide many of their notes' names.
+
+### For the owner to decide
+
+1. **On a touch screen, a visit's first note is silent, and nothing says why.** In a new browser, hold
+   the ringed C5 for three seconds. The readout says "C5 blow 4" and the lesson counts it, with no
+   sound. The vibrato ticket's case 7 is silent too, if it's the first touch. The browser allows sound
+   only once a finger has lifted, and README.md doesn't mention it. Should the page ask for a tap first?
+2. **A pressed note can start flat when nothing was bent.** Hold blow 6's G5 with one finger, and press
+   blow 8's E6 with another. E6 starts more than a semitone flat, and takes about 50 ms to come within
+   30 cents. Draw 7 to draw 6 starts half a semitone flat, while draw 5 to draw 4 starts in tune.
+   README.md names a glide from an earlier bend, but these are all plain notes, and it's settled that a
+   press on a rung is in tune. This widens the first review's third question: should a new hole start
+   in tune for the player too?
+3. **A crash can lose the latest retuning.** I saved a riff, retuned a reed, and killed the browser a
+   second later. The riff came back and the tuning didn't. Both came back after a kill at 15 seconds,
+   and after a normal close. Is that good enough?

@@ -2,88 +2,14 @@
 // Opens the built page in Chromium, plays it, and measures what reaches the speakers.
 // The page tests stop at the Speakers port, so this is the only test of the audio thread itself.
 import assert from "node:assert/strict";
-import { spawn } from "node:child_process";
-import { once } from "node:events";
-import { existsSync, mkdtempSync, readFileSync, rmSync, writeFileSync } from "node:fs";
-import { createServer } from "node:http";
-import { tmpdir } from "node:os";
-import { delimiter, extname, join } from "node:path";
 import { setTimeout as sleep } from "node:timers/promises";
-
-const chromium = process.env.CHROME_PATH ?? process.env.PATH.split(delimiter)
-  .flatMap(folder => ["chromium", "google-chrome"].map(name => join(folder, name)))
-  .find(existsSync);
-if (!chromium) {
-  writeFileSync(process.env.SKIP_FILE, "Chromium isn't installed.");
-  process.exit(0);
-}
-
-const types = { ".html": "text/html", ".js": "text/javascript", ".css": "text/css" };
-const server = createServer((request, response) => {
-  const file = join(process.env.SITE, request.url === "/" ? "index.html" : request.url);
-  if (!existsSync(file)) return response.writeHead(404).end();
-  response.writeHead(200, { "content-type": types[extname(file)] ?? "" }).end(readFileSync(file));
-}).listen(0, "127.0.0.1");
-
-const profile = mkdtempSync(join(tmpdir(), "harmonica-"));
-const browser = spawn(
-  chromium,
-  ["--headless", "--no-sandbox", "--mute-audio", "--remote-debugging-pipe", `--user-data-dir=${profile}`],
-  { stdio: ["ignore", "ignore", "ignore", "pipe", "pipe"], timeout: 90_000 },
-);
-
-// The debugging protocol is JSON, with a zero byte after each message.
-const replies = [];
-let unread = "";
-let sessionId;
-browser.stdio[4].on("data", bytes => {
-  const messages = (unread + bytes).split("\0");
-  unread = messages.pop();
-  for (const { id, result } of messages.map(text => JSON.parse(text))) replies[id]?.(result);
-});
-
-const call = (method, params) => new Promise(resolve => {
-  const id = replies.push(resolve) - 1;
-  browser.stdio[3].write(JSON.stringify({ id, method, params, sessionId }) + "\0");
-});
-
-const ask = async expression => (await call("Runtime.evaluate", { expression })).result?.value;
-
-const key = (type, letter) =>
-  call("Input.dispatchKeyEvent", { type, key: letter, code: `Key${letter.toUpperCase()}` });
+import {
+  ask, call, click, close, eventually, fingerOn, key, openTab, touch, typeRiff, useTab,
+} from "./support/chromium.mjs";
 
 async function arrow(way) {
   for (const type of ["keyDown", "keyUp"]) {
     await call("Input.dispatchKeyEvent", { type, key: `Arrow${way}`, code: `Arrow${way}` });
-  }
-}
-
-// A touchStart lists every finger that's down, and a touchEnd lists those that lift.
-const touch = (type, ...touchPoints) => call("Input.dispatchTouchEvent", { type, touchPoints });
-
-// A finger on the top pixel of a rung.
-async function fingerOn(id, hole, rung) {
-  const { x, y, width } = JSON.parse(await ask(`JSON.stringify(
-    document.querySelectorAll("ol[aria-label='Hole ${hole}'] li")[${rung}].getBoundingClientRect())`));
-  return { id, x: x + width / 2, y: y + 0.5 };
-}
-
-// This waits for the button to be drawn.
-const click = label => eventually(
-  `[...document.querySelectorAll("button")]
-    .filter(button => (button.ariaLabel ?? button.textContent.trim()) === "${label}")
-    .map(button => button.click()).length`,
-  count => count === 1,
-  `one ${label} button`,
-);
-
-// Opens the form for a new riff, and fills it in.
-async function typeRiff(name, tab) {
-  await click("New riff");
-  for (const [field, text] of [["input", name], ["textarea", tab]]) {
-    await eventually(`document.querySelector("form ${field}")?.focus() ?? document.activeElement.localName`,
-      focused => focused === field, `the riff's ${field}`);
-    await call("Input.insertText", { text });
   }
 }
 
@@ -137,16 +63,6 @@ function tapTheSpeakers() {
   };
 }
 
-async function eventually(expression, isRight, what) {
-  let value;
-  for (let tries = 0; tries < 150; tries++) {
-    value = await ask(expression);
-    if (isRight(value)) return;
-    await sleep(100);
-  }
-  assert.fail(`expected ${what}, and got ${value}`);
-}
-
 const hear = hertz =>
   eventually("window.loudest?.()", heard => Math.abs(heard - hertz) < 4, `${hertz} Hz`);
 
@@ -164,20 +80,10 @@ const hearThirdHarmonic = (hertz, isRight, what) => eventually(
   what,
 );
 
-// Later calls go to the new tab.
-async function openTab() {
-  sessionId = undefined;
-  const { targetId } = await call("Target.createTarget", { url: "about:blank" });
-  ({ sessionId } = await call("Target.attachToTarget", { targetId, flatten: true }));
-  await call("Page.enable");
-  await call("Page.addScriptToEvaluateOnNewDocument", { source: `(${tapTheSpeakers})()` });
-  await call("Page.navigate", { url: `http://127.0.0.1:${server.address().port}/` });
-  await eventually("document.querySelectorAll('.hole').length", count => count === 10, "ten holes");
-  return sessionId;
-}
+const openTappedTab = () => openTab({ script: tapTheSpeakers });
 
 try {
-  const firstTab = await openTab();
+  const firstTab = await openTappedTab();
 
   // The mouth starts on hole 4, which draws a D, bends to a D flat and blows a C.
   await key("keyDown", "d");
@@ -254,24 +160,24 @@ try {
 
   // Two tabs save at one instant, before either can hear of the other.
   await typeRiff("One", "4");
-  const secondTab = await openTab();
+  const secondTab = await openTappedTab();
   await click("Songbook");
   await typeRiff("Two", "5");
   const instant = Date.now() + 2500;
-  for (sessionId of [firstTab, secondTab]) {
+  for (const tab of [firstTab, secondTab]) {
+    useTab(tab);
     await ask(`setTimeout(() => {
       while (Date.now() < ${instant});
       document.querySelector("form").requestSubmit();
     }, 500)`);
   }
-  for (sessionId of [firstTab, secondTab]) await listsRiffs("Long,One,Take 1,Two");
-  await openTab();
+  for (const tab of [firstTab, secondTab]) {
+    useTab(tab);
+    await listsRiffs("Long,One,Take 1,Two");
+  }
+  await openTappedTab();
   await click("Songbook");
   await listsRiffs("Long,One,Take 1,Two");
 } finally {
-  sessionId = undefined;
-  call("Browser.close");
-  await once(browser, "exit");
-  server.close();
-  rmSync(profile, { recursive: true, force: true, maxRetries: 10 });
+  await close();
 }

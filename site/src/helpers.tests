@@ -1,6 +1,6 @@
 // Steps and questions that the page's tests share.
 import json
-import test_tabs { BrowserTab, becomes_true, css, open_tab, wait }
+import test_tabs { BoundingBox, BrowserTab, becomes_true, css, open_blank_tab, open_tab, wait }
 import ./rules/harp { Harp }
 import ./sound/mixer { Cue }
 import ./sound/speakers { Speakers }
@@ -22,6 +22,19 @@ pub const four_wide = 12.0
 pub const three_wide = 36.0
 pub const two_wide = 60.0
 pub const on_the_holes = 100.0
+
+pub fn open_touch_screen(width: Int, height: Int) -> BrowserTab {
+  tab = open_blank_tab()
+  tab.add_touch_screen()
+  tab.resize(width, height)
+  tab.visit("/")
+  tab
+}
+
+// Whether the whole of a box is in a window of this size.
+pub fn is_in_sight(box: BoundingBox, width: Int, height: Int) -> Bool {
+  0.0 <= box.x <= F64(width) - box.width and 0.0 <= box.y <= F64(height) - box.height
+}
 
 pub fn open_bench() -> BrowserTab {
   tab = open_tab("/")
@@ -92,7 +105,7 @@ pub fn reopen_songbook(tab: BrowserTab) {
   show_songbook(tab)
 }
 
-fn show_songbook(tab: BrowserTab) {
+pub fn show_songbook(tab: BrowserTab) {
   tab.click("Songbook")
   expect becomes_true(5s, () => tab.is_visible("New riff"))
 }

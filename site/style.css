@@ -57,7 +57,22 @@ main {
 aside { grid-area: side; }
 
 /* A toast goes in the picture's corner, since over the table of reeds it would take the next tap. */
-.toasts { --toasts-inset: 24px calc(402px + max(0px, (100vw - 1480px) / 2)) auto auto; }
+.toasts { --top: 24px; --right: calc(402px + max(0px, (100vw - 1480px) / 2)); --toasts-inset: var(--top) var(--right) auto auto; }
+
+/* Every Undo has to be on the screen, so a toast's words never decide its size. */
+.toast > span { display: -webkit-box; -webkit-box-orient: vertical; -webkit-line-clamp: 2; overflow: hidden; overflow-wrap: anywhere; }
+
+/* Four of those fit in any window. More close up, and in a short one they take a second column. */
+.toasts:has(.toast:nth-child(5)) {
+  display: flex;
+  flex-flow: column wrap-reverse;
+  column-gap: 8px;
+  max-height: calc(100dvh - var(--top)) !important;
+
+  .toast { height: 32px; margin-top: 4px; padding-block: 0; }
+  .toast > span { -webkit-line-clamp: 1; }
+  @media (max-height: 460px) and (min-width: 480px) { max-width: calc((100vw - var(--right)) / 2 - 8px); }
+}
 
 /* The chart stays in sight while the player scrolls down the reeds. Its spare height is kept under
    it, since a page that got shorter would scroll by itself. */
@@ -69,7 +84,7 @@ aside { grid-area: side; }
   :root { --overhang: 6px; }
 
   main { grid-template: "masthead" auto "stage" auto "side" 1fr / minmax(0, 1fr); padding: 8px; }
-  .toasts { --toasts-inset: 8px 8px auto auto; }
+  .toasts { --top: 8px; --right: 8px; }
 }
 
 /* A phone held sideways has room for just the instrument, so the picture and title come after it.

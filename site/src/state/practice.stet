@@ -1,7 +1,6 @@
 // Which lesson or riff the player is on, how far through it they are, and which lessons they've
 // learned.
 import storage
-import widgets/toasts
 import ../rules/hole { Breath }
 import ../rules/lessons { Lesson }
 import ../rules/night
@@ -11,6 +10,7 @@ import ./editor
 import ./player
 import ./recorder
 import ./songbook
+import ./undo
 import ./workbench
 
 pub table Panel | title: Str {
@@ -100,7 +100,7 @@ pub action start_another_night() {
 
   forgotten = @saved.change(it => replace(edit it, []))
   begin(:scale)
-  if await toasts.show_with_button("The lessons have started over.", "Undo") {
+  if await undo.offer("The lessons have started over.") {
     for earlier in forgotten { learn(earlier) }
   }
 }

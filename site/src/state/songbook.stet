@@ -1,9 +1,10 @@
 // The player's riffs, which are kept between visits.
 import page
 import storage
-import widgets/toasts
+import unicode
 import ../rules/recording
 import ../rules/riff { Riff, Steps }
+import ./undo
 
 pub data Entry { key id: Text, riff: Riff }
 
@@ -39,7 +40,7 @@ pub action delete_chosen() {
   id = @chosen_id else return
   deleted = @chosen else return
   @saved.remove(id)
-  if not await toasts.show_with_button("“{deleted.name}” was deleted.", "Undo") { return }
+  if not await undo.offer("“{unicode.truncate(deleted.name, 24)}” was deleted.") { return }
 
   // Another tab that was editing it may have saved a newer version since.
   if find(id) is none { @saved.set(id, deleted) }

@@ -1,11 +1,11 @@
 // The harmonica as the player has tuned it, and the key of their blues. Both are kept between
 // visits.
 import storage
-import widgets/toasts
 import ../rules/bench { Bench, Change }
 import ../rules/blues { Root }
 import ../rules/harp { Harp }
 import ../rules/tunings { Tuning }
+import ./undo
 
 live saved = storage.slot("harp", Bench())
 live saved_root = storage.slot("root", blues.cross_harp)
@@ -23,7 +23,7 @@ pub action make(change: Change) {
 
   var next = change
   while save(next) is some(replaced) {
-    if not await toasts.show_with_button("Your own tuning was replaced.", "Undo") { return }
+    if not await undo.offer("Your own tuning was replaced.") { return }
     next = :restore(replaced)
   }
 }

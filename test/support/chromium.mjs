@@ -89,12 +89,20 @@ export async function eventually(expression, isRight, what) {
   assert.fail(`expected ${what}, and got ${value}`);
 }
 
-// Later calls go to the new tab. `script` is a function that runs in it before the page does.
-export async function openTab({ script } = {}) {
+// Later calls go to the new tab. `script` is a function that runs in it before the page does. A tab
+// that's given a `screen` is in a new browser, whose text is `text` pixels tall.
+export async function openTab({ script, screen } = {}) {
   sessionId = undefined;
-  const { targetId } = await call("Target.createTarget", { url: "about:blank" });
+  const context = screen && await call("Target.createBrowserContext");
+  const { targetId } = await call("Target.createTarget", { url: "about:blank", ...context });
   ({ sessionId } = await call("Target.attachToTarget", { targetId, flatten: true }));
   await call("Page.enable");
+  if (screen) {
+    const { width, height, hasTouch = false, text = 16 } = screen;
+    await call("Emulation.setDeviceMetricsOverride", { width, height, deviceScaleFactor: 1, mobile: hasTouch });
+    await call("Emulation.setTouchEmulationEnabled", { enabled: hasTouch, maxTouchPoints: 5 });
+    await call("Page.setFontSizes", { fontSizes: { standard: text } });
+  }
   if (script) await call("Page.addScriptToEvaluateOnNewDocument", { source: `(${script})()` });
   await call("Page.navigate", { url: `http://127.0.0.1:${server.address().port}/` });
   await eventually("document.querySelectorAll('.hole').length", count => count === 10, "ten holes");

@@ -1,6 +1,8 @@
 import ../plain
 import ../rules/mouth { Mouth }
-import ./listening { has_note, loudness, rate, strays, strength, strongest }
+import ../rules/step
+import ../rules/tablature
+import ./listening { has_note, loudness, rate, strays, strength, strongest, track }
 
 // Each block lasts 2.7 ms.
 fn record(edit reeds: Reeds, playing: Playing, blocks: Int, tuned: Harp = Harp {}) -> List<F64> {
@@ -189,5 +191,31 @@ test "on any hole and either breath, a bend can be made and let go in the middle
     _ = record(edit reeds, on(number, breath, pull), 100, tuned)
     hertz = plain.hertz(plain.pitch(tuned, number, breath, pull))
     expect has_note(record(edit reeds, on(number, breath, pull), 40, tuned), hertz)
+  }
+}
+
+// Whether a note is within five cents from its first 50 ms to its last.
+fn is_in_tune_throughout(samples: [F64], hertz: F64) -> Bool {
+  readings = track(samples, hertz)
+  not readings.is_empty() and readings.all(it => it.cents.is_near(0.0, 5.0) and it.level > 0.01)
+}
+
+test "a plain note starts in tune after one that was lower on its own ladder" {
+  (before, after, hertz) = each(
+    (on(6, :blow, pull: 200), on(8, :blow), 1318.5),
+    (on(7, :draw, pull: 100), on(6, :draw), 880.0),
+  )
+
+  var reeds = Reeds(rate)
+  _ = record(edit reeds, before, 100)
+  expect is_in_tune_throughout(record(edit reeds, after, 60), hertz)
+}
+
+test "Show me plays each note in tune from its start, after a different bend on another hole" {
+  (tab, pitches) = each(("-3''' -4:1", [415.3, 587.3]), ("-4 -3'''", [587.3, 415.3]))
+  var reeds = Reeds(rate)
+  for i, gesture in step.demonstration(tablature.read(tab, Harp {}), Harp {}) {
+    heard = record(edit reeds, gesture.playing, gesture.length.ms() * 3 / 8)
+    expect is_in_tune_throughout(heard, pitches[i])
   }
 }

@@ -49,6 +49,9 @@ pub fn Mixer.fill(edit self, edit output: [F32]) {
   claim @cue == old @cue and @reeds.follows(@cue.harp, @cue.playing)
   claim if old @reeds.is_silent() { @reeds.has_caught_up(@cue.playing) }
 
+  // Whatever was played before, a hole that begins to sound is neither flat nor sharp.
+  claim @reeds.starts_in_tune(old @reeds, @cue.harp, @cue.playing)
+
   // The harm would be to hear a bend pass the lower reed that's on the chart.
   claim @reeds.stays_above_lower_reeds(@cue.harp)
 

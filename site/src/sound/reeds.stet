@@ -74,6 +74,18 @@ pub spec fn Reeds.has_caught_up(self, playing: Playing) -> Bool {
   (playing.breath is none or playing.breath == @flow) and @pull_so_far() == playing.pull
 }
 
+// Whether each reed that has been given air since `before` is at the pitch that the player asks of
+// it, apart from the vibrato's dip.
+pub spec fn Reeds.starts_in_tune(self, before: Reeds, harp: Harp, playing: Playing) -> Bool {
+  every number in 1..=10 {
+    voice = @voices[number - 1]
+    if voice.has_air and not before.voices[number - 1].has_air {
+      playing.breath is some(breath)
+        and voice.pitch == harp.hole(number).dipped_pitch(breath, playing.pull, @vibrato.dip())
+    }
+  }
+}
+
 // Whether no reed that has air is below its hole's lower reed.
 pub spec fn Reeds.stays_above_lower_reeds(self, harp: Harp) -> Bool {
   every number in 1..=10 {

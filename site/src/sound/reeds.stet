@@ -23,7 +23,7 @@ pub type Reeds {
   rate: F64,
   voices: List<Voice>,
   flow: Breath = :draw,
-  pull: F64 = 0.0,
+  pulls: [F64; hole_count] = [0.0; hole_count],
   vibrato: Vibrato = Vibrato(),
   cup: F64 = 0.0,
   closed_hands: F64 = tightest_hands,
@@ -49,8 +49,10 @@ pub fn Reeds.new(rate: F64) -> Reeds {
 
 pub fn Reeds.is_silent(self) -> Bool { @voices.all(voice => voice.is_silent()) }
 
-// How far the pull has glided.
-fn Reeds.pull_so_far(self) -> Pull { @pull.round().to_int_clamped(0, 127 * semitone) }
+// How far the pull on one hole has glided.
+fn Reeds.pull_so_far(self, number: HoleNumber) -> Pull {
+  @pulls[number - 1].round().to_int_clamped(0, 127 * semitone)
+}
 
 // Whether the air goes to just the holes under the mouth, in the player's direction, and each of
 // them has the pitch that this harmonica gives it. None gets air while the breath is turning round.
@@ -63,7 +65,7 @@ spec fn Reeds.voice_follows(self, number: HoleNumber, harp: Harp, playing: Playi
   if playing.breath == @flow and playing.lips.first <= number <= playing.lips.last {
     voice.has_air
       and voice.breath == @flow
-      and voice.pitch == harp.hole(number).dipped_pitch(@flow, @pull_so_far(), @vibrato.dip())
+      and voice.pitch == harp.hole(number).dipped_pitch(@flow, @pull_so_far(number), @vibrato.dip())
   } else {
     not voice.has_air
   }
@@ -71,7 +73,8 @@ spec fn Reeds.voice_follows(self, number: HoleNumber, harp: Harp, playing: Playi
 
 // Whether the breath has turned round and the bend has arrived.
 pub spec fn Reeds.has_caught_up(self, playing: Playing) -> Bool {
-  (playing.breath is none or playing.breath == @flow) and @pull_so_far() == playing.pull
+  (playing.breath is none or playing.breath == @flow)
+    and every number in 1..=10 { @pull_so_far(number) == playing.pull }
 }
 
 // Whether each reed that has been given air since `before` is at the pitch that the player asks of
@@ -99,7 +102,8 @@ pub spec fn Reeds.stays_above_lower_reeds(self, harp: Harp) -> Bool {
 pub spec fn Reeds.dips_at_most(self, harp: Harp, cents: Int) -> Bool {
   every number in 1..=10 {
     voice = @voices[number - 1]
-    not voice.has_air or 0 <= harp.hole(number).pitch(@flow, @pull_so_far()) - voice.pitch <= cents
+    not voice.has_air
+      or 0 <= harp.hole(number).pitch(@flow, @pull_so_far(number)) - voice.pitch <= cents
   }
 }
 
@@ -108,7 +112,7 @@ pub spec fn Reeds.is_steady(self) -> Bool { @vibrato.is_still() and @vibrato.lev
 
 // Writes the next block of sound over a silent one.
 pub fn Reeds.fill(edit self, edit block: [F64], harp: Harp, playing: Playing) {
-  claim @follows(harp, playing)
+  claim @follows(harp, playing) and @starts_in_tune(old self, harp, playing)
   claim if old @is_silent() { @has_caught_up(playing) }
   claim if not playing.has_vibrato and old (@is_steady() or @is_silent()) { @is_steady() }
 
@@ -151,27 +155,31 @@ fn Reeds.move_throat(edit self, playing: Playing, elapsed: F64) {
 // the air turns round only once every reed has stopped, so a blow never overlaps a draw.
 fn Reeds.follow(edit self, harp: Harp, playing: Playing, elapsed: F64) -> List<Tone> {
   claim identical(@voices, old @voices)
+  claim every i, voice in @voices { voice.has_air or @pull_so_far(i + 1) == playing.pull }
   claim if old @is_silent() { @has_caught_up(playing) }
   claim if playing.breath == @flow {
     result.size == playing.lips.width() and every i, tone in result {
       tone.hole == playing.lips.first + i
         and tone.breath == @flow
-        and tone.pitch == harp.hole(tone.hole).dipped_pitch(@flow, @pull_so_far(), @vibrato.dip())
+        and tone.pitch
+          == harp.hole(tone.hole).dipped_pitch(@flow, @pull_so_far(tone.hole), @vibrato.dip())
     }
   } else {
     result.is_empty()
   }
 
-  if @is_silent() {
-    @flow = playing.breath else @flow
-    @pull = F64(playing.pull)
-  } else {
-    @pull = ease(@pull, F64(playing.pull), elapsed, bend_lag)
+  if @is_silent() { @flow = playing.breath else @flow }
+
+  // Only a hole that's sounding has a bend to glide from.
+  asked = F64(playing.pull)
+  for i, voice in @voices {
+    is_sounding = voice.has_air and not voice.is_silent()
+    @pulls[i] = if is_sounding { ease(@pulls[i], asked, elapsed, bend_lag) } else { asked }
   }
 
   if playing.breath != @flow { return [] }
-  (pull, dip) = (@pull_so_far(), @vibrato.dip())
-  mouth.tones(harp, playing.lips, @flow, pull).map(tone => {
+  mouth.tones(harp, playing.lips, @flow, playing.pull).map(tone => {
+    (pull, dip) = (@pull_so_far(tone.hole), @vibrato.dip())
     Tone { ..tone, pitch: harp.hole(tone.hole).dipped_pitch(tone.breath, pull, dip) }
   })
 }
@@ -187,7 +195,7 @@ fn Reeds.move_hands(edit self, tones: [Tone], is_cupped: Bool, elapsed: F64) {
 
 // Closing the hands sweeps a resonance down through the harmonics, which is the "wah".
 fn Reeds.shape(edit self, edit block: [F64], width: Int) {
-  claim identical((@voices, @flow, @pull, @vibrato), old (@voices, @flow, @pull, @vibrato))
+  claim identical((@voices, @flow, @pulls, @vibrato), old (@voices, @flow, @pulls, @vibrato))
 
   @hands.tune(open_hands * (@closed_hands / open_hands).pow(@cup), 0.7 + 1.5 * @cup, @rate)
 

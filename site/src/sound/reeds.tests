@@ -219,3 +219,34 @@ test "Show me plays each note in tune from its start, after a different bend on 
     expect is_in_tune_throughout(heard, pitches[i])
   }
 }
+
+test "a hole that joins a chord starts in tune, while the one that was sounding glides" {
+  var reeds = Reeds(rate)
+  _ = record(edit reeds, on(4, :draw), 40)
+  chord = record(edit reeds, Playing { ..on(4, :draw, 100), lips: Mouth { first: 3, last: 4 } }, 90)
+  expect is_in_tune_throughout(chord, 466.16)
+  glide = track(chord, 554.37)
+  expect 40.0 < glide[0].cents < 60.0 and glide[glide.size - 1].cents.is_near(0.0, 1.0)
+  for i in 1..10 { expect glide[i].cents < glide[i - 1].cents }
+}
+
+test "in any tuning, a new hole stays at a plain harmonica's pitch, even if it's still dying away" (
+  tuned: Harp,
+  earlier: List<Playing>,
+  number: harp.HoleNumber,
+  breath: Breath,
+  bend: QuarterTones,
+) {
+  var reeds = Reeds(rate)
+  for playing in earlier[..min(earlier.size, 3)] + [on(number, breath, 300), on(number, none)] {
+    _ = record(edit reeds, Playing { ..playing, has_vibrato: false }, 3, tuned)
+  }
+
+  for _ in 0..12 {
+    _ = record(edit reeds, on(number, breath, 50 * bend), 1, tuned)
+    voice = reeds.voices[number - 1]
+    expect not voice.has_air or voice.pitch == plain.pitch(tuned, number, breath, 50 * bend)
+  }
+
+  expect reeds.voices[number - 1].has_air
+}

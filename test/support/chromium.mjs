@@ -47,6 +47,21 @@ export const call = (method, params) => new Promise(resolve => {
 
 export const ask = async expression => (await call("Runtime.evaluate", { expression })).result?.value;
 
+// Calls a function in the page, and waits for its answer.
+export async function inPage(fn, ...args) {
+  const { result, exceptionDetails } = await call("Runtime.evaluate", {
+    expression: `(${fn})(...${JSON.stringify(args)})`, awaitPromise: true, returnByValue: true,
+  });
+  assert.equal(exceptionDetails, undefined, result.description);
+  return result.value;
+}
+
+export async function clickAt({ x, y }) {
+  for (const type of ["mousePressed", "mouseReleased"]) {
+    await call("Input.dispatchMouseEvent", { type, x, y, button: "left", clickCount: 1 });
+  }
+}
+
 export const key = (type, letter) =>
   call("Input.dispatchKeyEvent", { type, key: letter, code: `Key${letter.toUpperCase()}` });
 

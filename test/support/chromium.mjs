@@ -34,6 +34,7 @@ const browser = spawn(
 const replies = [];
 let unread = "";
 let sessionId;
+let context;
 browser.stdio[4].on("data", bytes => {
   const messages = (unread + bytes).split("\0");
   unread = messages.pop();
@@ -105,10 +106,11 @@ export async function eventually(expression, isRight, what) {
 }
 
 // Later calls go to the new tab. `script` is a function that runs in it before the page does. A tab
-// that's given a `screen` is in a new browser, whose text is `text` pixels tall.
+// that's given a `screen` is in a new browser, which takes the place of the last such one.
 export async function openTab({ script, screen } = {}) {
   sessionId = undefined;
-  const context = screen && await call("Target.createBrowserContext");
+  if (context) await call("Target.disposeBrowserContext", context);
+  context = screen && await call("Target.createBrowserContext");
   const { targetId } = await call("Target.createTarget", { url: "about:blank", ...context });
   ({ sessionId } = await call("Target.attachToTarget", { targetId, flatten: true }));
   await call("Page.enable");

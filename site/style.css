@@ -43,7 +43,9 @@ main {
 }
 
 .masthead { grid-area: masthead; }
-.stage { grid-area: stage; }
+
+/* The instrument's heights are fixed, so its text grows with the browser's only in a wide window. */
+.stage { --rem: min(1rem, max(16px, 2vw)); grid-area: stage; font-size: min(1em, var(--rem)); }
 
 /* In a short window the picture is cropped, so that the whole instrument stays in sight. */
 .view {
@@ -54,12 +56,15 @@ main {
   border-radius: 14px;
 }
 
-aside { grid-area: side; }
+aside { grid-area: side; container: side / inline-size; }
 
 /* A toast goes in the picture's corner, since over the table of reeds it would take the next tap. */
 .toasts { --top: 24px; --right: calc(402px + max(0px, (100vw - 1480px) / 2)); --toasts-inset: var(--top) var(--right) auto auto; }
 
-/* Every Undo has to be on the screen, so a toast's words never decide its size. */
+/* Every Undo has to be on the screen, so the window limits a toast's size, and its words don't. */
+.toasts { width: 21rem; max-width: calc(100vw - var(--right) - 8px); font-size: min(1em, 5vmin); }
+.toast { gap: 0.6em; margin-top: 8px; padding: 8px 8px 8px 0.9em; font-size: inherit; }
+.toast button { min-height: 26px; }
 .toast > span { display: -webkit-box; -webkit-box-orient: vertical; -webkit-line-clamp: 2; overflow: hidden; overflow-wrap: anywhere; }
 
 /* Four of those fit in any window. More close up, and in a short one they take a second column. */
@@ -67,6 +72,7 @@ aside { grid-area: side; }
   display: flex;
   flex-flow: column wrap-reverse;
   column-gap: 8px;
+  font-size: min(1em, 16px);
   max-height: calc(100dvh - var(--top)) !important;
 
   .toast { height: 32px; margin-top: 4px; padding-block: 0; }

@@ -1,7 +1,7 @@
 #!/usr/bin/env node
 // Measures the built page with the browser's text enlarged, which a page test can't do.
 import assert from "node:assert/strict";
-import { ask, click, clickAt, close, eventually, inPage, openTab } from "./support/chromium.mjs";
+import { ask, call, click, clickAt, close, eventually, inPage, openTab, typeRiff } from "./support/chromium.mjs";
 
 // This runs in the page, and leaves the ways to measure it there.
 function addRulers() {
@@ -71,6 +71,9 @@ function addRulers() {
 async function openBench(screen) {
   await openTab({ script: addRulers, screen });
   assert.equal(await ask("getComputedStyle(document.documentElement).fontSize"), `${screen.text}px`);
+
+  // Painting the moving picture would take half of the time.
+  await call("Emulation.setEmulatedMedia", { features: [{ name: "prefers-reduced-motion", value: "reduce" }] });
   await click("Retune");
   await eventually("document.querySelectorAll('.stepper button').length", count => count === 40, "the table");
 }
@@ -153,11 +156,25 @@ async function keepsItsLayout(screen) {
   assert.deepEqual({ ...screen, faults: faults.slice(0, 3) }, { ...screen, faults: [] });
 }
 
+// No other panel may be too wide either, since an Undo outlasts a change of panel.
+async function keepsUndoInReach(screen) {
+  await openBench(screen);
+  await click("Songbook");
+  await typeRiff("W".repeat(140), "4");
+  for (const button of ["Save", "Delete"]) await click(button);
+  for (const button of ["Record", "Stop", "New riff", "Learn", "How to play"]) {
+    await click(button);
+    await inPage(() => drawn());
+    await eventually(`pressableUndos(${screen.width}, ${screen.height})`, count => count === 1, `an Undo after ${button}`);
+  }
+}
+
 try {
   await clicksTwiceOnOneReed({ width: 1280, height: 800, text: 24 }, "country");
   await clicksTwiceOnOneReed({ width: 360, height: 740, text: 20, hasTouch: true }, "country");
   await clicksTwiceOnOneReed({ width: 390, height: 844, text: 24, hasTouch: true }, "country");
   await clicksTwiceOnOneReed({ width: 1280, height: 800, text: 32 }, "richter");
+  await keepsUndoInReach({ width: 320, height: 568, text: 32, hasTouch: true });
   for (const text of [16, 18, 20, 24, 32]) {
     for (const [width, height] of [[320, 568], [390, 844], [568, 320], [768, 1024]]) {
       await keepsItsLayout({ width, height, text, hasTouch: true });

@@ -27,7 +27,7 @@ const profile = mkdtempSync(join(tmpdir(), "harmonica-"));
 const browser = spawn(
   chromium,
   ["--headless", "--no-sandbox", "--mute-audio", "--remote-debugging-pipe", `--user-data-dir=${profile}`],
-  { stdio: ["ignore", "ignore", "ignore", "pipe", "pipe"], timeout: 90_000 },
+  { stdio: ["ignore", "ignore", "ignore", "pipe", "pipe"], timeout: 240_000 },
 );
 
 // The debugging protocol is JSON, with a zero byte after each message.

@@ -1,14 +1,14 @@
-section { display: grid; gap: 8px; }
+section { display: grid; grid-template-columns: minmax(0, 1fr); gap: 8px; }
 
 header, label { display: flex; align-items: center; justify-content: space-between; gap: 8px; white-space: nowrap; }
-label { color: var(--blue); }
-select { width: 68px; }
+label { flex: none; color: var(--blue); }
+select { width: 4.25rem; }
 p { margin: 0; }
-.reach { line-height: 1.1; } /* If it wraps, it's still no taller than the list beside it. */
 
 /* The table of reeds is under this, and mustn't move between one click and the next. There are 18
-   to 24 notes, which make three rows of eight, and three lines are kept for what has changed. */
-ul { display: grid; grid-template-columns: repeat(8, minmax(0, 1fr)); gap: 4px; margin: 0; padding: 0; list-style: none; }
+   to 24 notes, so rows are kept for 24. Words that change have lines kept for the longest. */
+.reach { height: 2lh; align-content: center; line-height: 1.1; }
+ul { display: grid; grid-template: repeat(3, 1fr) / repeat(8, minmax(0, 1fr)); gap: 4px; margin: 0; padding: 0; list-style: none; }
 
 .tile {
   display: grid;
@@ -21,6 +21,7 @@ ul { display: grid; grid-template-columns: repeat(8, minmax(0, 1fr)); gap: 4px; 
   font-size: 0.8rem;
   line-height: 1.15;
   text-align: center;
+  white-space: nowrap;
 }
 
 .tile small { color: inherit; font-size: 0.7rem; }
@@ -30,9 +31,25 @@ ul { display: grid; grid-template-columns: repeat(8, minmax(0, 1fr)); gap: 4px; 
 .tile.gained { outline: 2px solid var(--blue); }
 .tile.sounding { background: var(--breath); color: var(--night); }
 
-.changes { min-height: 3lh; color: var(--faint); font-size: 0.8rem; }
+.changes { height: 3lh; overflow-y: auto; color: var(--faint); font-size: 0.8rem; }
 .gain { color: var(--blue); }
 .loss { color: var(--loss); }
+
+/* With larger text, less fits on a line. */
+@container side (width < 19rem) {
+  ul { grid-template: repeat(4, 1fr) / repeat(6, minmax(0, 1fr)); }
+  .changes { height: 4lh; }
+}
+
+@container side (width < 16rem) {
+  header { flex-direction: column; align-items: start; }
+  .reach strong { display: block; }
+}
+
+@container side (width < 14rem) {
+  ul { grid-template: repeat(6, 1fr) / repeat(4, minmax(0, 1fr)); }
+  .changes { height: 6lh; }
+}
 
 /* In one column the chart is above this, and its spare height is kept here. Under the chart, it
    would move the panels' tabs as Retune was pressed. */

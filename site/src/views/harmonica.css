@@ -15,7 +15,7 @@
   align-items: center;
   padding-inline: 22px;
   border-bottom: 1px dashed #262c3d2e;
-  font-size: 0.7rem;
+  font-size: calc(0.7 * var(--rem));
   letter-spacing: 0.05em;
 }
 
@@ -28,7 +28,7 @@
   display: grid;
   place-items: center;
   color: #3a4258cc;
-  font: italic 700 clamp(1.4rem, 4vw, 2.2rem) var(--font-heading);
+  font: italic 700 clamp(1.4 * var(--rem), 4vw, 2.2rem) var(--font-heading);
   letter-spacing: 0.04em;
   text-shadow: 0 1px 0 #fffc;
 }
@@ -101,8 +101,8 @@
 .cupped .hand.right { right: calc(51% - min(220px, 34%)); }
 
 /* Where the holes are narrow they're shorter too, so that the lips keep their shape. */
-@container (max-width: 720px) {
-  .hole { width: min(62%, 32px); height: 20px; font-size: 0.75rem; }
+@container surface (max-width: 720px) {
+  .hole { width: min(62%, 32px); height: 20px; font-size: calc(0.75 * var(--rem)); }
   .lips { top: 11px; bottom: 11px; }
   .lips svg { margin-inline: -5px; width: calc(100% + 10px); max-width: none; }
   .band { padding-inline: 12px; }

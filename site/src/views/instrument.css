@@ -1,6 +1,6 @@
 .surface, .pad { touch-action: none; user-select: none; -webkit-user-select: none; }
 
-.surface { container-type: inline-size; margin-inline: var(--overhang); outline: none; cursor: pointer; }
+.surface { container: surface / inline-size; margin-inline: var(--overhang); outline: none; cursor: pointer; }
 
 .pads { display: grid; grid-template-columns: repeat(5, 1fr); gap: 8px; margin-top: 20px; }
 
@@ -18,7 +18,7 @@
 }
 
 .pad span { display: grid; line-height: 1.2; }
-.pad small { color: var(--faint); font-size: 0.75rem; }
+.pad small { color: var(--faint); font-size: calc(0.75 * var(--rem)); }
 
 .pad kbd {
   display: grid;
@@ -30,17 +30,17 @@
   border-radius: 6px;
   background: none;
   color: inherit;
-  font: 700 0.95rem var(--font-sans);
+  font: 700 min(0.95rem, 18px) var(--font-sans);
 }
 
 .pad[aria-pressed="true"] { background: var(--breath, var(--ink)); color: var(--night); }
 .pad[aria-pressed="true"] small { color: inherit; }
 
-@media (max-width: 1200px) {
+@media (max-width: 75em) {
   .pad small { display: none; }
 }
 
-@media (max-width: 640px) {
+@media (max-width: 40em) {
   .pads { gap: 4px; }
   .pad { height: 64px; }
   .pad kbd { display: none; }

@@ -1,7 +1,7 @@
 .chart { position: relative; display: grid; grid-template-columns: repeat(10, minmax(0, 1fr)); }
 
 /* It hangs in the gap under the chart, where no ladder can reach it. */
-.legend { position: absolute; right: 4px; bottom: -16px; margin: 0; color: var(--faint); font-size: 0.75rem; line-height: 16px; }
+.legend { position: absolute; right: 4px; bottom: -16px; margin: 0; color: var(--faint); font-size: min(0.75rem, 16px); line-height: 16px; }
 .legend::before { content: "● " / ""; color: var(--blue); }
 
 .ladder { position: relative; border-radius: 0 0 10px 10px; }
@@ -9,8 +9,10 @@
 
 ol { display: grid; margin: 0; padding: 0 5%; list-style: none; }
 
-/* The margins make up the 3px that a rung's height leaves out. */
+/* The margins make up the 3px that a rung's height leaves out. Its words grow with the browser's
+   text only as far as they fit in it. */
 .rung {
+  container-type: size;
   position: relative;
   display: flex;
   align-items: center;
@@ -26,7 +28,8 @@ ol { display: grid; margin: 0; padding: 0 5%; list-style: none; }
   white-space: nowrap;
 }
 
-.rung small { color: inherit; font-size: 0.65rem; }
+.rung b { font-size: min(1em, 90cqh, 56cqw); }
+.rung small { color: inherit; font-size: min(0.65rem, 90cqh); }
 .rung sub { position: static; font-size: 0.65em; font-weight: 400; vertical-align: baseline; }
 
 .rung.bend { border-style: dashed; border-radius: 16px; background: none; }
@@ -47,7 +50,7 @@ ol { display: grid; margin: 0; padding: 0 5%; list-style: none; }
 .needle::before { left: 0; border-left: 8px solid #fff; }
 .needle::after { right: 0; border-right: 8px solid #fff; }
 
-@container (max-width: 720px) {
+@container surface (max-width: 45rem) {
   .rung { justify-content: center; padding-inline: 0; font-size: 0.8rem; }
   .rung small { position: absolute; opacity: 0; }
 }

@@ -9,7 +9,7 @@ import ./sound/speakers { Speakers }
 pub data Listener { cue: Cue? = none, is_deaf: Bool = false }
 
 pub Listener is Speakers {
-  fn allow(self) {}
+  fn allow(self) -> Speakers.allow { :ok }
 
   fn play(edit self, cue: Cue) -> Speakers.play {
     @cue = cue

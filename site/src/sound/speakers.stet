@@ -4,8 +4,9 @@ import sound
 import ./mixer { Cue, Mixer }
 
 pub port Speakers {
-  // A browser allows sound only after a key press or a click, so each of those has to call this.
-  allow()
+  // A browser allows sound only after a key press, a click or a tap, so each of those has to call
+  // this. It waits for as long as the browser is holding the sound back.
+  allow() within forever
 
   // Plays a cue until the next one comes.
   play(cue: Cue) within forever -> playing | unavailable
@@ -14,7 +15,10 @@ pub port Speakers {
 pub data WebAudio {}
 
 pub WebAudio is Speakers {
-  fn allow(self) { resume() }
+  fn allow(self) -> Speakers.allow {
+    await resume()
+    :ok
+  }
 
   fn play(self, cue: Cue) -> Speakers.play {
     if await send(cue) { :playing } else { :unavailable }
@@ -27,10 +31,7 @@ var latest: Cue? = none
 // This is none until the audio thread has either started or refused to.
 var is_working: Bool? = none
 
-// A browser that isn't ready leaves this waiting, so a later try mustn't queue up behind it.
-action resume() {
-  overlap if running
-
+fn resume() {
   if @context is none and window.supports("AudioContext") {
     @context = AudioContext(latency_hint: :interactive)
   }

@@ -15,6 +15,9 @@ pub const commands = [
 var listener = shortcuts.Listener()
 
 pub fn press(event: KeyEvent) {
+  // Any key may do in place of a tap.
+  if speaker.needs_tap { speaker.wake() }
+
   // A Mac doesn't report a key that's let go while Command is down.
   if event.meta { player.let_go() }
 

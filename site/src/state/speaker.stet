@@ -1,4 +1,5 @@
 // Keeps the speakers told of what should be heard.
+import browser
 import tab
 import ../sound/mixer { Cue }
 import ../sound/speakers { Speakers }
@@ -6,6 +7,10 @@ import ./player
 import ./workbench
 
 var is_awake = false
+
+// A mouse or a key is heard from its first press, but a finger only once one has lifted.
+pub var needs_tap = navigator.max_touch_points > 0
+
 pub var has_failed = false
 pub var has_rails = true
 pub var has_bass = false
@@ -25,9 +30,12 @@ pub fn toggle_bass() { @has_bass = not @has_bass }
 
 pub fn toggle_mute() { @is_muted = not @is_muted }
 
-pub fn wake() {
-  Speakers.allow()
+// A browser that isn't ready leaves this waiting, so a later try mustn't queue up behind it.
+pub action wake() {
+  overlap if running
+
   @is_awake = true
+  if await Speakers.allow() is :ok { @needs_tap = false }
 }
 
 // A button that's pressed by the keyboard, or by a screen reader, may send nothing but a click.

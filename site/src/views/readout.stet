@@ -2,13 +2,16 @@
 import ../rules/caption
 import ../rules/lungs
 import ../state/player
+import ../state/speaker
 import ../state/workbench
 import ./lesson { Prompt }
 
 pub view Readout() {
   <div class="readout">
     <p class="now" data-breath={player.now.breath?.name}>
-      if player.now.breath is some(breath) {
+      if speaker.needs_tap {
+        <strong>"Tap once for sound"</strong>
+      } else if player.now.breath is some(breath) {
         <strong>"{caption.pitches(player.tones)} "</strong>
         {caption.place(breath, player.lips)}
         if caption.bend(workbench.tuned, player.tones) is some(bend) { ", {bend}" }

@@ -1,6 +1,8 @@
 import sim { always }
 import test_tabs { BrowserTab, css, open_tab, wait }
-import ../helpers { Listener, lit_rungs, open_bench, point, prompt, rung, sounding, three_wide }
+import ../helpers {
+  Listener, lit_rungs, open_bench, open_touch_screen, point, prompt, rung, sounding, three_wide,
+}
 import ../sound/speakers { Speakers }
 
 with test_tabs, Speakers = Listener {}
@@ -114,4 +116,15 @@ test "resting brings the lungs back to half full" {
   tab.key_up("f")
   wait(2100ms)
   expect tab.attribute(css("meter"), "value") == "8000"
+}
+
+test "a touch screen asks for a tap until the speakers are allowed, in words that fit" {
+  (width, height) = each((320, 640), (568, 320))
+  tab = open_touch_screen(width, height)
+  expect words(tab) == "Tap once for sound"
+  (line, chart) = (tab.bounding_box(css(".readout")), tab.bounding_box(css(".chart")))
+  expect tab.bounding_box(css(".now")).height <= line.height
+  tab.tap(css(".readout"))
+  expect words(tab) == "Press a note, or hold Draw or Blow."
+  expect tab.bounding_box(css(".chart")) == chart
 }

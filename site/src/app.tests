@@ -1,5 +1,5 @@
 import test_tabs { css, open_blank_tab, open_tab }
-import ./helpers { Listener }
+import ./helpers { Listener, is_in_sight, lit_rungs, open_touch_screen }
 
 with test_tabs, Speakers = Listener {}
 
@@ -44,6 +44,16 @@ test "a phone held sideways opens with the holes and the whole factory chart in 
   tab.key_down("a")
   tab.click("Stop")
   expect tab.is_visible("Record")
+}
+
+test "a short phone held sideways opens with hole 3's G4 in sight, and ready to play" {
+  set_time_limit(120s)
+  (width, height) = each((640, 320), (568, 320), (844, 340))
+  tab = open_touch_screen(width, height)
+  lowest = css("ol[aria-label='Hole 3'] li:last-child")
+  expect is_in_sight(tab.bounding_box(lowest), width, height)
+  tab.finger_down(lowest, 10.0, 10.0)
+  expect lit_rungs(tab) == ["blow G4"] and Speakers.cue?.playing.breath == :blow
 }
 
 test "nothing that a player does at random makes the page panic" {

@@ -1,5 +1,7 @@
 import test_tabs { css, open_blank_tab, open_tab }
-import ./helpers { Listener, is_in_sight, lit_rungs, open_touch_screen }
+import ./helpers { Listener, is_in_sight, lit_rungs, open_touch_screen, set_tuning }
+import ./plain
+import ./rules/harp { Harp }
 
 with test_tabs, Speakers = Listener {}
 
@@ -54,6 +56,42 @@ test "a short phone held sideways opens with hole 3's G4 in sight, and ready to 
   expect is_in_sight(tab.bounding_box(lowest), width, height)
   tab.finger_down(lowest, 10.0, 10.0)
   expect lit_rungs(tab) == ["blow G4"] and Speakers.cue?.playing.breath == :blow
+}
+
+test "from 320 to 500 pixels tall, the holes and the factory's rungs are in sight, and big enough" {
+  set_time_limit(240s)
+  width = each(480, 568, 844, 980, 1096)
+  tab = open_touch_screen(width, 320)
+  for height in [320, 321, 333, 340, 355, 359, 360, 361, 375, 390, 411, 460, 500] {
+    tab.resize(width, height)
+    boxes = tab.bounding_boxes(css(".readout, .hole, .rung"))
+    expect boxes.size == 1 + 10 + 32 and boxes.all(box => is_in_sight(box, width, height))
+    expect tab.bounding_boxes(css(".rung")).all(box => box.height >= 24.0)
+  }
+}
+
+test "on the shortest phone, each band and rung plays what's written on it, to its edges" {
+  set_time_limit(240s)
+  tab = open_touch_screen(640, 320)
+  tuned = Harp { draw: [0, 0, each(0, 4), 0, 0, 0, 0, 0, 0, 0] }
+  set_tuning(tab, tuned)
+  for i, band in tab.bounding_boxes(css(".band")) {
+    for y in [1.0, band.height - 1.0] {
+      tab.point_at(css(".surface"), 250.0, band.y + y - tab.bounding_box(css(".surface")).y)
+      expect tab.count(css(".hole.covered")) == 4 - i
+    }
+  }
+
+  for i, name in plain.ladder(tuned, 3) {
+    rung = css("ol[aria-label='Hole 3'] li", text: name)
+    for y in [0.5, tab.bounding_box(rung).height - 0.5] {
+      tab.finger_down(rung, 20.0, y)
+      expect lit_rungs(tab) == [name] and Speakers.cue?.playing.pull == 100 * i
+      (box, needle) = (tab.bounding_box(rung), tab.bounding_box(css(".needle")))
+      expect needle.y.is_near(box.y + box.height / 2.0, 1.0)
+      tab.finger_up()
+    }
+  }
 }
 
 test "nothing that a player does at random makes the page panic" {

@@ -19,6 +19,9 @@
 
   /* How far the harmonica's body runs on past its outer holes. */
   --overhang: 22px;
+
+  /* The unit of the playing surface's heights. */
+  --px: 1px;
 }
 
 [data-breath="blow"] { --breath: var(--blow); }
@@ -93,12 +96,24 @@ aside { grid-area: side; container: side / inline-size; }
   .toasts { --top: 8px; --right: 8px; }
 }
 
-/* A phone held sideways has room for just the instrument, so the picture and title come after it.
-   A finger on the instrument doesn't scroll, so a thumb's width is left at each side for that. */
-@media (min-width: 500px) and (max-width: 980px) and (max-height: 500px) {
-  main { grid-template: "stage" auto "masthead" auto "side" 1fr / minmax(0, 1fr); padding-top: 0; }
-  .stage { display: flex; flex-direction: column; padding-inline: 40px; }
+/* A phone held sideways has room for just the instrument, so the picture comes after it. */
+@media (min-width: 480px) and (max-height: 500px) {
+  main { padding-top: 0; }
+  .stage { display: flex; flex-direction: column; top: 0; }
   .view { order: 1; margin-top: 8px; }
+
+  /* In one column, so does the title. A finger on the instrument doesn't scroll, so a thumb's width
+     is left at each side for that. */
+  @media (max-width: 980px) {
+    main { grid-template: "stage" auto "masthead" auto "side" 1fr / minmax(0, 1fr); }
+    .stage { padding-inline: 40px; }
+  }
+
+  /* The readout and the factory's chart then fit in 320 pixels. A browser lays out eighths of a
+     pixel exactly, so no rounding can move the table of reeds. */
+  @media (height < 360px) {
+    :root { --px: 0.875px; }
+  }
 }
 
 /* The look's grays are changed to the night's blues. */

@@ -22,7 +22,7 @@ view Page() {
 
   <main
     class="dark"
-    style.--spare-height="{@spare_height}px"
+    style.--spare-height="calc({@spare_height} * var(--px))"
     on.keydown={keyboard.press(event)}
     on.keyup={keyboard.release(event)}
     on.contextmenu={player.let_go()}

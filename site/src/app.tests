@@ -75,9 +75,10 @@ test "on the shortest phone, each band and rung plays what's written on it, to i
   tab = open_touch_screen(640, 320)
   tuned = Harp { draw: [0, 0, each(0, 4), 0, 0, 0, 0, 0, 0, 0] }
   set_tuning(tab, tuned)
+  top = tab.bounding_box(css(".surface")).y
   for i, band in tab.bounding_boxes(css(".band")) {
     for y in [1.0, band.height - 1.0] {
-      tab.point_at(css(".surface"), 250.0, band.y + y - tab.bounding_box(css(".surface")).y)
+      tab.point_at(css(".surface"), 250.0, band.y + y - top)
       expect tab.count(css(".hole.covered")) == 4 - i
     }
   }

@@ -8,12 +8,13 @@ import ./pose { Height, Pose, max_height }
 // A finger always wobbles, so it has to go further than this many pixels before its pitch slides.
 const wobble = 4.0
 
-// A point in pixels from the top left corner of the surface, which is `width` pixels wide.
-pub data Spot { x: F64, y: F64, width: F64 }
+// A point in pixels from the top left corner of the surface, which is `width` pixels wide and is
+// drawn at `scale` times its full height.
+pub data Spot { x: F64, y: F64, width: F64, scale: F64 = 1.0 }
 
 fn Spot.across(self) -> F64 { @x / @width }
 
-fn Spot.height(self) -> Height { @y.to_int_clamped(-max_height, max_height) }
+fn Spot.height(self) -> Height { (@y / @scale).to_int_clamped(-max_height, max_height) }
 
 // How pointing here sets the mouth.
 pub fn Spot.pose(self, harp: Harp) -> Pose { Pose.at(harp, @across(), @height()) }

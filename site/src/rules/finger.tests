@@ -24,3 +24,12 @@ test "a wobble doesn't change the hole of a rung, though it does off the chart" 
   expect after([(299.0, 188.0), (302.0, 188.0)]).mouth().first == 3
   expect after([(299.0, 100.0), (302.0, 100.0)]).mouth().first == 4
 }
+
+test "on a surface that's drawn shorter, a wobble is still four of the screen's pixels" {
+  spot = Spot { ..at(250.0, 165.0), scale: 0.875 }
+  var finger = Finger(Harp {}, 1, spot, :blow)
+  finger.move_to(Spot { ..spot, y: 161.0 })
+  expect finger.pose(Harp {}).pull == 100
+  finger.move_to(Spot { ..spot, y: 160.9 })
+  expect finger.pose(Harp {}).pull == 32
+}

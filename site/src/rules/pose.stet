@@ -9,7 +9,8 @@ import ./hole { Breath, Pull }
 import ./mouth { Mouth, Place, Tone, Width, hole_span, max_width }
 import ./notes { semitone }
 
-// These heights are in pixels. The views are laid out by them too.
+// These heights are in pixels. The views are laid out by them too, in style.css's --px, which is a
+// little less than a pixel on the shortest phones.
 pub const band_height = 24
 pub const cover_height = band_height * (max_width - 1)
 pub const comb_height = 62

@@ -67,7 +67,10 @@ fn follow_latest_finger() {
   @stance = @fingers.latest()?.pose(workbench.tuned) else @stance
 }
 
-fn spot_of(event: PointerEvent) -> Spot { Spot { x: event.x, y: event.y, width: event.width } }
+fn spot_of(event: PointerEvent) -> Spot {
+  full_height = pose.chart_top + pose.chart_height(workbench.tuned)
+  Spot { x: event.x, y: event.y, width: event.width, scale: event.height / F64(full_height) }
+}
 
 pub fn point(event: PointerEvent) {
   @fingers.move(event.id, spot_of(event))

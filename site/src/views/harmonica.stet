@@ -13,14 +13,14 @@ pub view Harmonica() {
         <div
           class="band"
           class.chosen={player.lips.width() == width}
-          style.height="{band_height}px"
+          style.height="calc({band_height} * var(--px))"
         >
           "{width} holes"
         </div>
       }
       <div class="engraving">"Night Train"</div>
     </div>
-    <div class="comb" style.height="{comb_height}px">
+    <div class="comb" style.height="calc({comb_height} * var(--px))">
       for number in 1..=hole_count {
         breath = player.tones.first_where(tone => tone.hole == number)?.breath
         <div class="hole" data-breath={breath?.name} class.covered={player.lips.covers(number)}>

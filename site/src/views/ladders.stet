@@ -13,8 +13,8 @@ pub view Ladders() {
 
   <div
     class="chart"
-    style.padding-top="{pose.chart_gap}px"
-    style.height="{pose.chart_gap + pose.chart_height(workbench.tuned)}px"
+    style.padding-top="calc({pose.chart_gap} * var(--px))"
+    style.height="calc({pose.chart_gap + pose.chart_height(workbench.tuned)} * var(--px))"
   >
     for number in 1..=hole_count { <Ladder number={number} rung_height={@rung_height}/> }
     <p class="legend">"Blues notes in {notes.letter(workbench.root)}"</p>
@@ -30,7 +30,7 @@ view Ladder(number: HoleNumber, rung_height: Int) {
     </ol>
     if player.tones.first_where(tone => tone.hole == number) is some(tone) {
       depth = chart.depth(workbench.tuned, tone)
-      <div class="needle" style.top="{(depth + 50) * rung_height / 100}px"></div>
+      <div class="needle" style.top="calc({(depth + 50) * rung_height / 100} * var(--px))"></div>
     }
   </div>
 }
@@ -43,7 +43,7 @@ view RungLabel(rung: Rung, height: Int) {
     class.wanted={practice.hint?.uses_rung(rung) else false}
     class.sounding={rung.is_sounding(player.tones)}
     data-breath={rung.breath.name}
-    style.height="{height - 3}px"
+    style.height="calc({height} * var(--px) - 3px)"
   >
     <small>
       if rung.is_bend() { "bend " } else { "{rung.breath.name} " }

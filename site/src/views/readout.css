@@ -18,6 +18,6 @@ meter::-moz-meter-bar { background: var(--faint); }
 }
 
 /* On a phone held sideways, the hands get what room the factory's chart leaves, and go behind this. */
-@media (min-width: 500px) and (max-width: 980px) and (max-height: 500px) {
+@media (min-width: 480px) and (max-height: 500px) {
   .readout { z-index: 1; height: 34px; margin-bottom: clamp(0px, 100svh - 360px, 30px); background: var(--night); }
 }

@@ -11,14 +11,6 @@ It's written in Stet, whose pages are experimental. It has been tried only in Ch
     stet test --thorough --scripts
     stet release                      # writes site/dist, which needs https for its sound
 
-## A question for the owner
-
-**Should the vibrato take a note below its hole's lower reed?** Its ticket asks for a dip of 30 cents
-in whatever is played. But nothing here may sound below its hole's lower reed, and the ticket doesn't
-lift that rule. So the rule is kept: **the lower reed itself pulses in loudness only.** In Richter,
-that's blow 1 to 6 and draw 7 to 10. Reeds in unison both count as the lower. Every other note has
-the whole dip, however far it's bent.
-
 ## Playing
 
 | To | Do this |
@@ -34,6 +26,16 @@ On a touch screen, the five pads stand in for the keys, and you can hold one not
 a shake. **Retune** moves any reed, and shows which blues notes that gains and loses. **Bass** adds a
 twelve-bar blues to play over. The tuning in use, your own tuning, the key, the lessons learned and
 your riffs are kept in the browser.
+
+A browser allows sound only after a tap, a click or a key, and a finger counts once it has lifted.
+Until then, on a touch screen, the readout says "Tap once for sound". Lessons count even so.
+
+These must always hold:
+
+- In every tuning, a hole that begins to sound is at the pitch that's asked of it, vibrato apart, and
+  no bend passes a lower reed. A bend glides only on a hole that's already sounding.
+- Every Undo that's offered is on the screen, where it can be pressed.
+- Retuning a reed never moves the table's buttons, with the browser's text from 16 to 32 pixels.
 
 ## Vibrato
 
@@ -114,8 +116,10 @@ The synthesizer (`Mixer.fill`, `Reeds`):
   no air never starts to sound, and a blow never overlaps a draw, even as the old reeds die away.
 - A reed that has air takes its pitch from the player's tuning, bend and vibrato, and is never below
   its hole's lower reed.
-- A note that starts from silence has its breath and its whole bend at once. In unbroken playing, the
-  bend glides from where it was, even on a new hole. That glide is only tested.
+- **A hole that begins to sound is at the pitch that's asked of it,** apart from the vibrato's dip,
+  whatever was played before and whichever other holes are sounding. That it then stays there, and
+  that a bend glides on a hole that's already sounding, are only tested.
+- A note that starts from silence has its breath at once.
 - Making a block of sound never panics.
 
 The controls:
@@ -166,8 +170,9 @@ The songbook:
 
 - **Show me aims at each note of a riff, alone and at its saved pitch, and rests exactly if it's out of
   reach.** Chords keep their holes, and no step is left out or out of turn (`step.demonstration`).
-  After a different bend, a note is heard to glide to its pitch, in about a tenth of a second. The
-  rhythm is only tested, and so are the 60 ms break between repeats and stopping if the tuning changes.
+  Straight after a different bend of the same reed, a note is heard to glide to its pitch, in about a
+  tenth of a second. The rhythm is only tested, and so are the 60 ms break between repeats and stopping
+  if the tuning changes.
 - A note stays on the rung that it was written on while that's on the chart with the same note.
   Otherwise it takes the least bend, and then the lowest hole (`Target.rung`). That reeds in unison
   give the draw is only tested.
@@ -199,7 +204,8 @@ functions.
   before the compartment's echo, which makes the loudness dip further on some notes and less on others.
 - **The way from the page to the synthesizer.** Tests check that the speakers are asked for what the
   screen shows. test/real_audio.mjs then plays, retunes, bends, cups and pulses the built page in
-  Chromium, by keys and by two fingers, and measures its output.
+  Chromium, by keys and by two fingers, and measures its output. test/first_touch.mjs opens it on a
+  touch screen in twelve ways, and checks that it asks for a tap just while sound isn't allowed.
 - **The page.** Tests play it by pointer, keys and touch, and check that the holes, bands and rungs
   are drawn where the proofs take them to be. They read back the chart for every way to tune each
   hole, and the readout, the blues notes, the lessons and what's saved. Its timers, for the lungs and
@@ -210,8 +216,10 @@ functions.
   has two save at the same instant. Tests also write and read back every rung, note and chord in 81
   tunings, and type, practice and record 200 steps.
 - **The layout.** Tests watch all the table's buttons through extreme tunings, in eight windows from
-  320 to 1920 pixels wide, at the browser's usual size of text. A phone held sideways is tried in
-  four sizes, from 360 pixels tall. The five pads are measured in five windows, from 320 pixels wide.
+  320 to 1920 pixels wide. test/large_text.mjs does so in six windows at five sizes of text, from 16 to
+  32 pixels, and measures the rungs, the list of keys and the toasts too. A phone held sideways is
+  tried from 480 by 320 pixels to 1096 by 500. The five pads are measured in five windows, from 320
+  pixels wide. Sixteen Undos, with names of all shapes, are heaped up and pressed in five windows.
 - **The notes** of the factory's tuning, the named tunings and the lessons.
 
 A saved tuning is checked when it's loaded, and one that's out of range gives way to the factory's.
@@ -219,7 +227,9 @@ A saved tuning is checked when it's loaded, and one that's out of range gives wa
 ## What the owner has settled
 
 - **Retuning a reed leaves the table's buttons where they are,** in every layout. For that, the
-  Retune panel keeps room for the tallest chart.
+  Retune panel keeps room for the tallest chart and the longest words. With text from 16 to 32 pixels,
+  the "Blues in" list shows its key, and each rung stays in its column with its whole note showing. The
+  instrument's text may grow less than the rest.
 - **"Your own" is the latest tuning that was none of the named ones.** Once there is one, it stays in
   the Tuning list and is kept between visits. Choosing from the list loses nothing, and retuning a
   reed while "Your own" is in use just changes it.
@@ -233,7 +243,12 @@ A saved tuning is checked when it's loaded, and one that's out of range gives wa
 - **The finger that came down last has the mouth.** When it lifts, the latest one that's still down
   takes over, where it is now and with the breath that it began with. Whatever lets go of the keys
   lets go of all the fingers too.
-- **A phone held sideways** opens with the holes and the whole factory chart in sight.
+- **A phone held sideways** opens with the holes and the whole factory chart in sight, **from 320 pixels
+  tall,** at the usual size of text. That chart's rungs are at least 24 pixels tall.
+- **The vibrato never goes below a hole's lower reed.** That reed, and reeds in unison, pulse in
+  loudness only. In Richter, that's blow 1 to 6 and draw 7 to 10.
+- The vibrato's 70% is measured before the echo.
+- A crash of the browser may lose the last few seconds of retuning.
 - A reed that the mouth leaves dies away in 18 ms, and the compartment has a short echo. Neither
   counts as a hole sounding.
 - Lessons accept a bent chord.
@@ -252,8 +267,9 @@ In the songbook:
 - A long riff's list follows Show me, and then goes back to the step that's due.
 - A riff asks for nothing while you type or record.
 - A take's 200th step keeps its whole length, so the take ends when that step does. Rests count as
-  steps, and so a full take may end with one. A sound that's too short to be a step doesn't split a
-  rest.
+  steps, and so a full take may end with one.
+- A slip that's too short to be a step still splits a recorded note. It doesn't split a rest.
+- Delete's toast may shorten a riff's name. The riff keeps all of it.
 - Text that hasn't been saved, and a take that hasn't ended, are lost if the page is closed.
 - Two takes that end at one instant, in two tabs, may share a name.
 - Where the easiest way to a note is a hole whose reeds are in unison, it's the draw.
@@ -273,16 +289,21 @@ In the songbook:
 - A pitch counts as a note within 30 cents. Lessons don't mind rhythm or wrong notes.
 - A reed that takes "Your own" onto a named tuning leaves "Your own" as it was one step before.
 - Toasts show at the top of the window, so that they don't cover the reed that was just tapped.
+- Five or more toasts close up to a line each. Twelve show at once, and any later Undo waits for room
+  and then has its whole ten seconds.
 - Undoing **Ride another night** leaves you on the first lesson.
 - The 4 pixels of wobble are measured in a straight line, and apply only to a press on a rung.
 - The blues notes are counted from C4 to C7, along with any beyond that a retuned reed reaches.
-- On a phone held sideways, the picture and the title come after the instrument, which leaves room at
-  each side to scroll by.
+- A phone held sideways is any window that's at least 480 pixels wide and at most 500 tall. There the
+  picture comes after the instrument. Up to 980 pixels wide the title does too, and there's room at each
+  side to scroll by. Under 360 pixels tall, the instrument is drawn at seven eighths of its height.
+- While the readout asks for a tap, it doesn't name the note. A scroll or Escape doesn't allow sound.
+- With larger text on a narrow panel, a hole's bends go under its reeds in the table.
 - Turning the breath round counts as a fresh breath, for a note that both breaths have.
 - Show me stops if an Undo or another tab changes the tuning.
 - A vibrato starts at the top of a pulse, when V is pressed or a note follows a rest. It keeps its time
   through a change of hole or of breath, and a pulse that's let go on its way down turns back.
-- The pads show their hints only in a window that's over 1200 pixels wide.
+- The pads show their hints only in a window that's over 1200 pixels wide, or more with larger text.
 
 ## The code
 

@@ -92,7 +92,7 @@ try {
   assert.equal(await ask(readout), "Press a note, or hold Draw or Blow.");
   const { x, y } = await fingerOn(1, 4, 2);
   await call("Input.dispatchMouseEvent", { type: "mousePressed", x, y, button: "left", clickCount: 1 });
-  assert.equal(await ask(readout), "C5 blow 4");
+  await says("C5 blow 4");
   await hearsNote();
 } finally {
   await close();

@@ -1,7 +1,36 @@
-// Ways to measure a recording.
+// Ways to record the reeds, and to measure a recording.
 import math { tau }
+import ../rules/harp { Harp }
+import ../rules/playing { Playing }
+import ./reeds { Reeds }
 
-pub const rate = 48000.0
+const samples_a_ms = 48
+pub const rate = 1000.0 * F64(samples_a_ms)
+
+// A block of sound has this many samples, and so lasts 2.7 ms.
+pub const block_size = 128
+
+// A pull for a test to generate. The greatest is more than any hole can give.
+pub type Cents = Int where 0 <= it <= 1300
+
+// How many blocks it takes to fill a time.
+pub fn blocks_in(time: Duration) -> Int { (samples_a_ms * time.ms()).ceil_div(block_size) }
+
+pub fn record(
+  edit reeds: Reeds,
+  playing: Playing,
+  blocks: Int,
+  tuned: Harp = Harp {},
+) -> List<F64> {
+  var samples = List<F64>()
+  for _ in 0..blocks {
+    var block = List.filled(block_size, 0.0)
+    reeds.fill(edit block, tuned, playing)
+    samples.append(block)
+  }
+
+  samples
+}
 
 pub fn loudness(samples: [F64]) -> F64 {
   (math.sum_of(samples, sample => sample * sample) / F64(samples.size)).sqrt()

@@ -2,19 +2,19 @@ import ../plain
 import ../rules/harp { HoleNumber }
 import ../rules/hole { Breath }
 import ../rules/mouth { Mouth }
-import ./listening { has_note, loudness, rate, strays, strongest }
+import ./listening { Cents, block_size, has_note, loudness, rate, strays, strongest }
 
 const fourth = Mouth { first: 4, last: 4 }
 const resting = Cue { harp: Harp {}, playing: Playing { lips: fourth } }
 const drawing = Cue { harp: Harp {}, playing: Playing { lips: fourth, breath: :draw } }
 
-// Gives the left and right channels. Each block lasts 2.7 ms.
-fn record(edit mixer: Mixer, blocks: Int) -> (List<F64>, List<F64>) {
+// Records the left and right channels.
+fn both_ears(edit mixer: Mixer, blocks: Int) -> (List<F64>, List<F64>) {
   var left = List<F64>(), right = List<F64>()
   for _ in 0..blocks {
-    var output = List.filled(256, F32(0.0))
+    var output = List.filled(2 * block_size, F32(0.0))
     mixer.fill(edit output)
-    for i in 0..128 {
+    for i in 0..block_size {
       left.push(F64(output[2 * i]))
       right.push(F64(output[2 * i + 1]))
     }
@@ -26,8 +26,8 @@ fn record(edit mixer: Mixer, blocks: Int) -> (List<F64>, List<F64>) {
 // What the left ear hears of a cue, once the last one's echo has gone and this one's has built up.
 fn settled(edit mixer: Mixer, cue: Cue) -> List<F64> {
   mixer.cue = cue
-  _ = record(edit mixer, 260)
-  record(edit mixer, 60).0
+  _ = both_ears(edit mixer, 260)
+  both_ears(edit mixer, 60).0
 }
 
 fn cue_for(tuned: Harp, number: HoleNumber, breath: Breath, pull: Int = 0) -> Cue {
@@ -39,14 +39,14 @@ fn cue_for(tuned: Harp, number: HoleNumber, breath: Breath, pull: Int = 0) -> Cu
 
 test "a note reaches both ears, and its echo dies away" {
   var mixer = Mixer(rate, drawing)
-  _ = record(edit mixer, 200)  // While the echo builds up, it shifts the phase.
-  (left, right) = record(edit mixer, 60)
+  _ = both_ears(edit mixer, 200)  // While the echo builds up, it shifts the phase.
+  (left, right) = both_ears(edit mixer, 60)
   expect strongest(left, 560, 620) == 587 and strongest(right, 560, 620) == 587
   mixer.cue = resting
-  _ = record(edit mixer, 15)
-  expect loudness(record(edit mixer, 15).0) > 0.005
-  _ = record(edit mixer, 400)
-  expect loudness(record(edit mixer, 15).0) < 0.0001
+  _ = both_ears(edit mixer, 15)
+  expect loudness(both_ears(edit mixer, 15).0) > 0.005
+  _ = both_ears(edit mixer, 400)
+  expect loudness(both_ears(edit mixer, 15).0) < 0.0001
 }
 
 test "a reed that's retuned in the middle of a note is heard at its new pitch" {
@@ -63,8 +63,6 @@ test "raising the lower reed stops a bend that's being held from going as deep" 
   expect has_note(settled(edit mixer, cue_for(paddy, 3, :draw, pull: 300)), 452.89)
 }
 
-type Cents = Int where 0 <= it <= 1300
-
 test "whatever was played before, a hole is heard at the pitch that its tuning and bend give" (
   before: Cue,
   tuned: Harp,
@@ -74,7 +72,7 @@ test "whatever was played before, a hole is heard at the pitch that its tuning a
 ) {
   set_time_limit(120s)
   var mixer = Mixer(rate, Cue { harp: before.harp, playing: before.playing })
-  _ = record(edit mixer, 15)
+  _ = both_ears(edit mixer, 15)
   heard = settled(edit mixer, cue_for(tuned, number, breath, pull))
   hertz = plain.hertz(plain.pitch(tuned, number, breath, pull))
   expect has_note(heard, hertz) and strays(heard, [hertz]) == []
@@ -90,19 +88,19 @@ test "the pitch is the same at any sample rate" {
 
 test "the rails knock on the beat, and stay well under the harmonica" {
   var mixer = Mixer(rate, Cue { ..resting, has_rails: true })
-  (rails, _) = record(edit mixer, 300)
+  (rails, _) = both_ears(edit mixer, 300)
   second_beat = 30_000
   expect loudness(rails[second_beat..second_beat + 1500])
     > 1.5 * loudness(rails[second_beat - 3000..second_beat - 1500])
 
   mixer = Mixer(rate, drawing)
-  expect 0.005 < loudness(rails) < loudness(record(edit mixer, 100).0) / 6.0
+  expect 0.005 < loudness(rails) < loudness(both_ears(edit mixer, 100).0) / 6.0
 }
 
 test "a cupped note stands well clear of the rails on every hole" {
   set_time_limit(120s)
   var mixer = Mixer(rate, Cue { ..resting, has_rails: true })
-  rails = loudness(record(edit mixer, 300).0)
+  rails = loudness(both_ears(edit mixer, 300).0)
   for number in 1..=10 {
     for breath in [Breath.blow, :draw] {
       var cue = cue_for(Harp {}, number, breath)
@@ -114,22 +112,22 @@ test "a cupped note stands well clear of the rails on every hole" {
 
 test "the bass starts on the root of its key" {
   var mixer = Mixer(rate, Cue { ..resting, bass_key: 9 })
-  expect strongest(record(edit mixer, 140).0, 80, 160) == 110
+  expect strongest(both_ears(edit mixer, 140).0, 80, 160) == 110
 }
 
 test "muting silences everything" {
   var mixer = Mixer(rate, Cue { ..drawing, has_rails: true, bass_key: 7 })
-  _ = record(edit mixer, 40)
+  _ = both_ears(edit mixer, 40)
   mixer.cue.is_muted = true
-  _ = record(edit mixer, 80)
-  expect loudness(record(edit mixer, 10).0) < 0.00001
+  _ = both_ears(edit mixer, 80)
+  expect loudness(both_ears(edit mixer, 10).0) < 0.00001
 }
 
 test "no run of cues gives a sample that's out of range" (cues: List<Cue>, is_slow: Bool) {
   var mixer = Mixer(if is_slow { 16000.0 } else { rate }, resting)
   for cue in cues[..min(cues.size, 6)] {
     mixer.cue = cue
-    (left, right) = record(edit mixer, 8)
+    (left, right) = both_ears(edit mixer, 8)
     expect (left + right).all(sample => sample.abs() <= 1.0)
   }
 }
@@ -144,7 +142,7 @@ test "without vibrato, notes, bends, chords and cupped hands sound just as they 
     resting.playing,
   ] {
     mixer.cue.playing = playing
-    (left, right) = record(edit mixer, 60)
+    (left, right) = both_ears(edit mixer, 60)
     heard.push("{loudness(left).to_fixed(6)} {right[right.size - 1].to_fixed(6)}")
   }
 

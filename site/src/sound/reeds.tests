@@ -2,19 +2,7 @@ import ../plain
 import ../rules/mouth { Mouth }
 import ../rules/step
 import ../rules/tablature
-import ./listening { has_note, loudness, rate, strays, strength, strongest, track }
-
-// Each block lasts 2.7 ms.
-fn record(edit reeds: Reeds, playing: Playing, blocks: Int, tuned: Harp = Harp {}) -> List<F64> {
-  var samples = List<F64>()
-  for _ in 0..blocks {
-    var block = List.filled(128, 0.0)
-    reeds.fill(edit block, tuned, playing)
-    samples.append(block)
-  }
-
-  samples
-}
+import ./listening { has_note, loudness, rate, record, strays, strength, strongest, track }
 
 fn held(playing: Playing, tuned: Harp = Harp {}) -> List<F64> {
   var reeds = Reeds(rate)

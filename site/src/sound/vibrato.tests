@@ -4,23 +4,12 @@ import ../rules/harp { Harp, HoleNumber }
 import ../rules/hole { Breath }
 import ../rules/mouth { Mouth }
 import ../rules/playing { Playing }
-import ./listening { Reading, loudness, rate, track }
+import ./listening { Cents, Reading, blocks_in, loudness, rate, record, track }
 import ./reeds { Reeds }
 
 const d5 = 587.33
 const steady = Playing { lips: Mouth { first: 4, last: 4 }, breath: :draw }
 const throbbing = Playing { ..steady, has_vibrato: true }
-
-fn play(edit reeds: Reeds, playing: Playing, time: Duration, tuned: Harp = Harp {}) -> List<F64> {
-  var samples = List<F64>()
-  while F64(samples.size) < rate * F64(time.ms()) / 1000.0 {
-    var block = List.filled(128, 0.0)
-    reeds.fill(edit block, tuned, playing)
-    samples.append(block)
-  }
-
-  samples
-}
 
 // A note is left to settle, and is then heard without vibrato and with it.
 fn without_and_with(
@@ -29,9 +18,9 @@ fn without_and_with(
   tuned: Harp = Harp {},
 ) -> (List<F64>, List<F64>) {
   var reeds = Reeds(rate)
-  _ = play(edit reeds, playing, 350ms, tuned)
-  before = play(edit reeds, playing, 50ms, tuned)
-  (before, play(edit reeds, Playing { ..playing, has_vibrato: true }, time, tuned))
+  _ = record(edit reeds, playing, blocks_in(350ms), tuned)
+  before = record(edit reeds, playing, blocks_in(50ms), tuned)
+  (before, record(edit reeds, Playing { ..playing, has_vibrato: true }, blocks_in(time), tuned))
 }
 
 // Whether the pitch follows a smooth wave of 4.8 dips a second, which starts at the top.
@@ -64,7 +53,7 @@ fn bottoms(readings: [Reading]) -> List<Int> {
 test "draw 4 dips to 577.2 Hz and 70% of its level twelve times in 2.5 seconds, and then steadies" {
   set_time_limit(120s)
   var reeds = Reeds(rate)
-  readings = track(play(edit reeds, throbbing, 2500ms), d5)[3..].list()
+  readings = track(record(edit reeds, throbbing, blocks_in(2500ms)), d5)[3..].list()
   full = track(without_and_with(steady, 0ms).0, d5)[0].level
   expect bottoms(readings).size == 12
   for i in bottoms(readings) {
@@ -78,8 +67,8 @@ test "draw 4 dips to 577.2 Hz and 70% of its level twelve times in 2.5 seconds, 
   }
 
   expect readings.all(it => it.cents < 0.5 and it.level < 1.01 * full)
-  _ = play(edit reeds, steady, 250ms)
-  expect is_steady(track(play(edit reeds, steady, 300ms), d5), full)
+  _ = record(edit reeds, steady, blocks_in(250ms))
+  expect is_steady(track(record(edit reeds, steady, blocks_in(300ms)), d5), full)
 }
 
 test "a bent note pulses from where it's held, and so does a cupped one, which stays muffled" {
@@ -130,8 +119,6 @@ test "the deepest bend has the whole dip, and reeds in unison have none" {
   }
 }
 
-type Cents = Int where 0 <= it <= 1300
-
 test "in any tuning, a note dips from the pitch that a plain harmonica gives it" (
   tuned: Harp,
   number: HoleNumber,
@@ -160,8 +147,8 @@ test "wherever in a pulse it's let go or pressed again, there's no click, and it
   set_time_limit(120s)
   cupped = Playing { ..steady, is_cupped: true }
   var reeds = Reeds(rate)
-  _ = play(edit reeds, cupped, 600ms)
-  before = play(edit reeds, cupped, 100ms)
+  _ = record(edit reeds, cupped, blocks_in(600ms))
+  before = record(edit reeds, cupped, blocks_in(100ms))
   var heard = copy before
   for (has_vibrato, time) in [
     (true, each(1..=21) * 10ms),
@@ -169,7 +156,7 @@ test "wherever in a pulse it's let go or pressed again, there's no click, and it
     (true, 20ms),
     (false, 200ms),
   ] {
-    heard.append(play(edit reeds, Playing { ..cupped, has_vibrato }, time))
+    heard.append(record(edit reeds, Playing { ..cupped, has_vibrato }, blocks_in(time)))
   }
 
   expect sharpest_turn(heard) < 1.1 * sharpest_turn(before)
@@ -178,29 +165,24 @@ test "wherever in a pulse it's let go or pressed again, there's no click, and it
     expect (readings[i].cents - readings[i - 1].cents).abs() < 6.0
   }
 
-  expect is_steady(track(play(edit reeds, cupped, 220ms), d5), readings[0].level)
+  expect is_steady(track(record(edit reeds, cupped, blocks_in(220ms)), d5), readings[0].level)
 }
 
 test "it's silent without a breath, and leaves nothing of itself in a later note" {
   var reeds = Reeds(rate)
   alone = Playing { ..throbbing, breath: none }
-  expect loudness(play(edit reeds, alone, 100ms)) == 0.0
-  _ = play(edit reeds, throbbing, 100ms)
-  _ = play(edit reeds, alone, 25ms)
-  later = track(play(edit reeds, steady, 300ms), d5)
+  expect loudness(record(edit reeds, alone, blocks_in(100ms))) == 0.0
+  _ = record(edit reeds, throbbing, blocks_in(100ms))
+  _ = record(edit reeds, alone, blocks_in(25ms))
+  later = track(record(edit reeds, steady, blocks_in(300ms)), d5)
   expect is_steady(later[4..], later[later.size - 1].level)
 }
 
 test "it keeps its time through a change of hole or of breath" {
   var reeds = Reeds(rate)
-  var heard = play(edit reeds, throbbing, 100ms)
-  heard.append(
-    play(
-      edit reeds,
-      Playing { ..throbbing, lips: Mouth { first: 8, last: 8 }, breath: :blow },
-      450ms,
-    )
-  )
+  var heard = record(edit reeds, throbbing, blocks_in(100ms))
+  blowing = Playing { ..throbbing, lips: Mouth { first: 8, last: 8 }, breath: :blow }
+  heard.append(record(edit reeds, blowing, blocks_in(450ms)))
 
   // The second and third pulses have their bottoms at 312 and 521 ms.
   expect bottoms(track(heard, 1318.51)).filter(i => i > 20) == [29, 49]

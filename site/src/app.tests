@@ -1,5 +1,5 @@
-import test_tabs { css, open_blank_tab, open_tab }
-import ./helpers { Listener, is_in_sight, lit_rungs, open_touch_screen, set_tuning }
+import test_tabs { css, open_tab }
+import ./helpers { Listener, is_in_sight, lit_rungs, open_window, set_tuning }
 import ./plain
 import ./rules/harp { Harp }
 
@@ -25,15 +25,10 @@ test "the whole instrument is in sight on a small laptop" {
 test "a phone held sideways opens with the holes and the whole factory chart in sight" {
   set_time_limit(120s)
   (width, height) = each((844, 390), (932, 430), (667, 375), (740, 360))
-  tab = open_blank_tab()
-  tab.add_touch_screen()
-  tab.resize(width, height)
-  tab.visit("/")
+  tab = open_window(width, height, has_touch: true)
   boxes = tab.bounding_boxes(css(".readout, .hole, .rung"))
   expect boxes.size == 1 + 10 + 32
-  for box in boxes {
-    expect 0.0 <= box.x <= F64(width) - box.width and 0.0 <= box.y <= F64(height) - box.height
-  }
+  for box in boxes { expect is_in_sight(box, width, height) }
 
   // There's room on either side for a thumb to scroll down to the panels.
   for box in tab.bounding_boxes(css(".surface, .pads")) {
@@ -51,7 +46,7 @@ test "a phone held sideways opens with the holes and the whole factory chart in 
 test "a short phone held sideways opens with hole 3's G4 in sight, and ready to play" {
   set_time_limit(120s)
   (width, height) = each((640, 320), (568, 320), (844, 340))
-  tab = open_touch_screen(width, height)
+  tab = open_window(width, height, has_touch: true)
   lowest = css("ol[aria-label='Hole 3'] li:last-child")
   expect is_in_sight(tab.bounding_box(lowest), width, height)
   tab.finger_down(lowest, 10.0, 10.0)
@@ -61,7 +56,7 @@ test "a short phone held sideways opens with hole 3's G4 in sight, and ready to 
 test "from 320 to 500 pixels tall, the holes and the factory's rungs are in sight, and big enough" {
   set_time_limit(240s)
   width = each(480, 568, 844, 980, 1096)
-  tab = open_touch_screen(width, 320)
+  tab = open_window(width, 320, has_touch: true)
   for height in [320, 321, 333, 340, 355, 359, 360, 361, 375, 390, 411, 460, 500] {
     tab.resize(width, height)
     boxes = tab.bounding_boxes(css(".readout, .hole, .rung"))
@@ -72,7 +67,7 @@ test "from 320 to 500 pixels tall, the holes and the factory's rungs are in sigh
 
 test "on the shortest phone, each band and rung plays what's written on it, to its edges" {
   set_time_limit(240s)
-  tab = open_touch_screen(640, 320)
+  tab = open_window(640, 320, has_touch: true)
   tuned = Harp { draw: [0, 0, each(0, 4), 0, 0, 0, 0, 0, 0, 0] }
   set_tuning(tab, tuned)
   top = tab.bounding_box(css(".surface")).y

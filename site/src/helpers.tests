@@ -23,9 +23,9 @@ pub const three_wide = 36.0
 pub const two_wide = 60.0
 pub const on_the_holes = 100.0
 
-pub fn open_touch_screen(width: Int, height: Int) -> BrowserTab {
+pub fn open_window(width: Int, height: Int, has_touch: Bool = false) -> BrowserTab {
   tab = open_blank_tab()
-  tab.add_touch_screen()
+  if has_touch { tab.add_touch_screen() }
   tab.resize(width, height)
   tab.visit("/")
   tab
@@ -34,6 +34,12 @@ pub fn open_touch_screen(width: Int, height: Int) -> BrowserTab {
 // Whether the whole of a box is in a window of this size.
 pub fn is_in_sight(box: BoundingBox, width: Int, height: Int) -> Bool {
   0.0 <= box.x <= F64(width) - box.width and 0.0 <= box.y <= F64(height) - box.height
+}
+
+// Scrolls the page down by that many pixels, or as far as it goes.
+pub fn scroll(tab: BrowserTab, pixels: F64) {
+  tab.scroll_by(css("html"), 0.0, pixels)
+  wait(500ms)
 }
 
 pub fn open_bench() -> BrowserTab {
@@ -110,22 +116,29 @@ pub fn show_songbook(tab: BrowserTab) {
   expect becomes_true(5s, () => tab.is_visible("New riff"))
 }
 
+// The words are pasted, since typing long ones takes too long.
 pub fn save_riff(tab: BrowserTab, name: Str, text: Str) {
   tab.click("New riff")
-  tab.type("Name", name)
+  tab.paste("Name", name)
   tab.paste("Tab", text)
   tab.click("Save")
 }
 
 pub fn riff_names(tab: BrowserTab) -> List<Text> { tab.texts(css(".songs li")) }
 
+pub fn readout(tab: BrowserTab) -> Text {
+  [words] = tab.texts(css(".now")) else panic("the page should have one readout")
+  words
+}
+
 pub fn prompt(tab: BrowserTab) -> Text { tab.texts(css(".prompt [role=status]")).join("") }
 
 pub fn played(tab: BrowserTab) -> Text { tab.texts(css(".riff .played b")).join(" ") }
 
-pub fn puff(tab: BrowserTab, key: Str) {
+// Unless it's given a time, this holds the key just long enough for a note to count.
+pub fn hold(tab: BrowserTab, key: Str, time: Duration = 100ms) {
   tab.key_down(key)
-  wait(100ms)
+  wait(time)
   tab.key_up(key)
 }
 

@@ -8,6 +8,20 @@ fn after(path: [(F64, F64)]) -> Pose {
   finger.pose(Harp {})
 }
 
+test "in any tuning, pressing the middle of a rung plays its note" (
+  tuned: Harp,
+  number: HoleNumber,
+  last_breath: Breath,
+) {
+  height = pose.rung_height(tuned)
+  for i, rung in chart.ladder(tuned, number) {
+    spot = at(100.0 * F64(number) - 50.0, F64(pose.chart_top + i * height + height / 2))
+    finger = Finger(tuned, 1, spot, last_breath)
+    tones = mouth.tones(tuned, finger.pose(tuned).mouth(), finger.breath, finger.pose(tuned).pull)
+    expect tones == [Tone { hole: number, breath: rung.breath, pitch: rung.note * 100 }]
+  }
+}
+
 test "a press stays in tune until it has gone more than four pixels, in any direction" {
   moves = [(0.0, -4.0), (4.0, 0.0), (2.8, -2.8), (0.0, -4.1), (4.1, 0.0), (3.0, -3.0)]
   expect moves.map(((x, y)) => after([(250.0, 188.0), (250.0 + x, 188.0 + y)]).pull)

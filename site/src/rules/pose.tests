@@ -14,18 +14,6 @@ test "the pull rests in the middle of each rung, and slides between them" {
     == [0, 0, 0, 0, 50, 100, 100, 100, 200]
 }
 
-test "in any tuning, pressing the middle of a rung plays its note" (
-  tuned: Harp,
-  number: harp.HoleNumber,
-) {
-  for i, rung in chart.ladder(tuned, number) {
-    y = chart_top + i * rung_height(tuned) + rung_height(tuned) / 2
-    pose = Pose.at(tuned, (F64(number) - 0.5) / 10.0, y)
-    tones = mouth.tones(tuned, pose.mouth(), pose.breath_at(tuned, y), pose.pull)
-    expect tones == [mouth.Tone { hole: number, breath: rung.breath, pitch: rung.note * 100 }]
-  }
-}
-
 test "a surface with no width leaves the mouth on the harmonica" {
   expect at(0.0 / 0.0, 100).mouth() == Mouth { first: 1, last: 1 }
   expect at(1.0 / 0.0, 100).mouth() == Mouth { first: 10, last: 10 }

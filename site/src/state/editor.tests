@@ -1,6 +1,6 @@
 import test_tabs { css, role }
 import ../helpers {
-  Listener, open_songbook, played, prompt, puff, reopen_songbook, retune_to, riff_names, save_riff,
+  Listener, hold, open_songbook, played, prompt, reopen_songbook, retune_to, riff_names, save_riff,
   steps, written,
 }
 import ../sound/speakers { Speakers }
@@ -50,7 +50,7 @@ test "a new name leaves a riff's holes, its place in the list, and how far it ha
   save_riff(tab, "Porch", "4 3:7 B♭5")
   save_riff(tab, "Attic", "4")
   tab.click("Porch")
-  puff(tab, "f")
+  hold(tab, "f")
   retune_to(tab, "Paddy Richter")
   tab.click("Edit")
   expect tab.value("Tab") == "4 −2:7 B♭5"
@@ -64,8 +64,8 @@ test "a new name leaves a riff's holes, its place in the list, and how far it ha
 test "an edit that's refused keeps its text, and one that's saved starts the riff over" {
   tab = open_songbook()
   save_riff(tab, "Porch", "4 -4 5")
-  puff(tab, "f")
-  puff(tab, "d")
+  hold(tab, "f")
+  hold(tab, "d")
   tab.click("Edit")
   tab.type("Tab", "6 6'")
   tab.click("Save")

@@ -1,13 +1,13 @@
 import random
 import test_tabs { BrowserTab, css, open_tab }
-import ../helpers { Listener, along, lit_rungs, open_bench, rung, set_tuning, sounding, surface }
+import ../helpers {
+  Listener, along, lit_rungs, open_bench, readout, rung, set_tuning, sounding, surface,
+}
 import ../plain
 import ../rules/harp { Harp }
 import ../sound/speakers { Speakers }
 
 with test_tabs, Speakers = Listener {}
-
-fn readout(tab: BrowserTab) -> List<Text> { tab.texts(css(".now")) }
 
 // The first is on hole 4's D5, and the second on hole 6's G5.
 fn hold_two_fingers(tab: BrowserTab) {
@@ -20,7 +20,7 @@ test "lifting the second finger gives the mouth back to the first" {
   hold_two_fingers(tab)
   expect sounding(tab) == "blow 6"
   tab.finger_up(finger: 2)
-  expect sounding(tab) == "draw 4" and readout(tab) == ["D5 draw 4"]
+  expect sounding(tab) == "draw 4" and readout(tab) == "D5 draw 4"
   tab.finger_up()
   expect sounding(tab) == "" and Speakers.cue?.playing.breath is none
 }
@@ -32,18 +32,18 @@ test "a second finger on the Vibrato pad leaves the note to the first" {
   tab.resize(width, height)
   tab.finger_down(surface(), along(tab, 4.0), rung(0.0))
   tab.finger_down("Vibrato", 20.0, 20.0, finger: 2)
-  expect readout(tab) == ["D5 draw 4, vibrato"] and Speakers.cue?.playing.has_vibrato == true
+  expect readout(tab) == "D5 draw 4, vibrato" and Speakers.cue?.playing.has_vibrato == true
   tab.finger_up(finger: 2)
-  expect readout(tab) == ["D5 draw 4"] and Speakers.cue?.playing.has_vibrato == false
+  expect readout(tab) == "D5 draw 4" and Speakers.cue?.playing.has_vibrato == false
 }
 
 test "a finger takes over at the place that it has slid to" {
   tab = open_tab("/")
   hold_two_fingers(tab)
   tab.finger_move(surface(), along(tab, 4.0), rung(1.0))
-  expect readout(tab) == ["G5 blow 6"]
+  expect readout(tab) == "G5 blow 6"
   tab.finger_up(finger: 2)
-  expect readout(tab) == ["D♭5 draw 4, bent 1 semitone"]
+  expect readout(tab) == "D♭5 draw 4, bent 1 semitone"
 }
 
 test "whatever lets go of the keys lets go of every finger" {

@@ -1,18 +1,12 @@
 import test_tabs { BrowserTab, css, wait }
 import ../helpers {
-  Listener, open_songbook, played, point, prompt, puff, reopen_songbook, retune_to, riff_names,
-  rung, save_riff, set_tuning, sounding, steps, three_wide, written,
+  Listener, hold, is_in_sight, open_songbook, played, point, prompt, readout, reopen_songbook,
+  retune_to, riff_names, rung, save_riff, scroll, set_tuning, sounding, steps, three_wide, written,
 }
 import ../rules/tunings { Tuning }
 import ../sound/speakers { Speakers }
 
 with test_tabs, Speakers = Listener {}
-
-fn hold(tab: BrowserTab, key: Str, time: Duration) {
-  tab.key_down(key)
-  wait(time)
-  tab.key_up(key)
-}
 
 fn stop_button() -> Text { css(".readout button", text: "Stop") }
 
@@ -28,17 +22,17 @@ test "a take keeps notes, bends, chords and rests, and ends at Stop or on leavin
   for key in ["d", "s"] { tab.key_up(key) }
   wait(625ms)
   point(tab, 2.0, y: three_wide)
-  hold(tab, "f", 1250ms)
+  hold(tab, "f", time: 1250ms)
   wait(1s)
   point(tab, 6.0)
-  hold(tab, "f", 20ms)
+  hold(tab, "f", time: 20ms)
   wait(1s)
   tab.click(stop_button())
   expect written(tab, "Take 1") == "−4 −4′:2 . 123:6"
 
   tab.click("Record")
   point(tab, 3.0)
-  hold(tab, "f", 80ms)
+  hold(tab, "f", time: 80ms)
   tab.click("Retune")
   expect tab.count(stop_button()) == 0
   tab.click("Songbook")
@@ -57,7 +51,7 @@ test "slides, blips, cupping and a chord's bend begin no step" {
   point(tab, 3.0, y: rung(0.0))
   tab.key_down("d")
   wait(200ms)
-  hold(tab, "a", 200ms)
+  hold(tab, "a", time: 200ms)
   for (depth, time) in [(0.5, 375ms), (1.0, 50ms), (2.0, 625ms)] {
     point(tab, 3.0, y: rung(depth))
     wait(time)
@@ -65,12 +59,12 @@ test "slides, blips, cupping and a chord's bend begin no step" {
 
   tab.key_up("d")
   wait(600ms)
-  hold(tab, "f", 50ms)
+  hold(tab, "f", time: 50ms)
   wait(600ms)
   point(tab, 2.0, y: three_wide)
   tab.key_down("d")
   wait(200ms)
-  for key in ["s", "a"] { hold(tab, key, 200ms) }
+  for key in ["s", "a"] { hold(tab, key, time: 200ms) }
   tab.click(stop_button())
   tab.key_up("d")
   expect written(tab, "Take 1") == "−3:4 −3′′ .:6 −123"
@@ -79,11 +73,11 @@ test "slides, blips, cupping and a chord's bend begin no step" {
 test "a fresh breath is a new step, and a note ends when the lungs do" {
   tab = open_songbook()
   tab.click("Record")
-  hold(tab, "d", 10s)
+  hold(tab, "d", time: 10s)
   wait(3s)
-  hold(tab, "f", 625ms)
+  hold(tab, "f", time: 625ms)
   wait(30ms)
-  hold(tab, "f", 625ms)
+  hold(tab, "f", time: 625ms)
   tab.click(stop_button())
   expect written(tab, "Take 1") == "−4:38 .:24 4 4"
 }
@@ -100,7 +94,7 @@ test "Show me isn't recorded, and a riff asks for nothing during a take" {
 
   // Pressing the panel's own tab isn't leaving it.
   tab.click("Songbook")
-  hold(tab, "f", 625ms)
+  hold(tab, "f", time: 625ms)
   expect played(tab) == ""
 
   // Nor does Record start the take over.
@@ -114,7 +108,7 @@ test "a take doesn't keep the vibrato, and Show me never has it" {
   tab.click("Record")
   tab.key_down("d")
   wait(300ms)
-  hold(tab, "v", 700ms)
+  hold(tab, "v", time: 700ms)
   wait(250ms)
   tab.key_up("d")
   tab.click(stop_button())
@@ -124,7 +118,7 @@ test "a take doesn't keep the vibrato, and Show me never has it" {
   tab.click("Show me")
   for _ in 0..12 {
     wait(100ms)
-    expect tab.texts(css(".now")) == ["D5 draw 4"] and Speakers.cue?.playing.has_vibrato == false
+    expect readout(tab) == "D5 draw 4" and Speakers.cue?.playing.has_vibrato == false
   }
 
   wait(100ms)
@@ -136,7 +130,7 @@ fn play_phrase(tab: BrowserTab, uses_vibrato: Bool) {
   for (keys, pulses) in [("d", 9), ("f", 1), ("", 4), ("d s", 2), ("f", 2)] {
     for key in keys.words() { tab.key_down(key) }
     for _ in 0..pulses {
-      if uses_vibrato { hold(tab, "v", 20ms) } else { wait(20ms) }
+      if uses_vibrato { hold(tab, "v", time: 20ms) } else { wait(20ms) }
       wait(20ms)
     }
 
@@ -162,9 +156,9 @@ test "a take keeps the notes that were heard, and has the lowest number that's f
   for name in ["Take 1", "Take 3"] { save_riff(tab, name, "4") }
   tab.click("Record")
   point(tab, 5.0)
-  puff(tab, "d")
+  hold(tab, "d")
   set_tuning(tab, Tuning.country.harp())
-  puff(tab, "d")
+  hold(tab, "d")
   tab.click(stop_button())
   expect riff_names(tab) == ["Take 2", "Take 3", "Take 1"] and steps(tab) == "−5′ −5"
   retune_to(tab, "Richter")
@@ -176,10 +170,10 @@ test "the 200th step ends the take, with its whole length" {
   tab = open_songbook()
   tab.click("Record")
   for i in 0..199 {
-    puff(tab, if i % 2 == 0 { "f" } else { "d" })
+    hold(tab, if i % 2 == 0 { "f" } else { "d" })
   }
 
-  hold(tab, "d", 625ms)
+  hold(tab, "d", time: 625ms)
   expect tab.count(stop_button()) == 0
   expect written(tab, "Take 1") == "4:1 −4:1 ".repeat(99) + "4:1 −4"
 }
@@ -188,19 +182,16 @@ test "a phone shows Stop with the chart and the pads, and a take doesn't move th
   tab = open_songbook()
   (width, height) = each((390, 844), (320, 844))
   tab.resize(width, height)
-  tab.scroll_by(css("html"), 0.0, -2000.0)
-  wait(500ms)
+  scroll(tab, -2000.0)
   chart = tab.bounding_box(css(".chart"))
   tab.click("Record")
-  tab.scroll_by(css("html"), 0.0, -2000.0)
-  wait(500ms)
+  scroll(tab, -2000.0)
   for part in [stop_button(), css(".chart"), css(".pads")] {
-    box = tab.bounding_box(part)
-    expect 0.0 <= box.x <= F64(width) - box.width and 0.0 <= box.y <= F64(height) - box.height
+    expect is_in_sight(tab.bounding_box(part), width, height)
   }
 
   expect tab.bounding_box(css(".chart")) == chart
-  puff(tab, "f")
+  hold(tab, "f")
   tab.click(stop_button())
   expect riff_names(tab) == ["Take 1"] and tab.bounding_box(css(".chart")) == chart
 }

@@ -1,7 +1,7 @@
 import random
 import test_tabs { BrowserTab, becomes_true, css, wait }
 import ../helpers {
-  Listener, open_songbook, played, prompt, puff, reopen_songbook, riff_names, save_riff, steps,
+  Listener, hold, open_songbook, played, prompt, reopen_songbook, riff_names, save_riff, steps,
   written,
 }
 import ../sound/speakers { Speakers }
@@ -46,7 +46,7 @@ test "Delete can be undone for ten seconds, and takes just one of two riffs that
 test "a riff keeps its place while another tab saves others, and starts over if it's edited there" {
   (first, second) = (open_songbook(), open_songbook())
   save_riff(first, "One", "4 -4 5")
-  puff(first, "f")
+  hold(first, "f")
   save_riff(second, "Two", "6")
   expect comes_to_list(first, ["Two", "One"]) and played(first) == "4"
   second.click("One")

@@ -1,19 +1,13 @@
 import json
 import random
 import test_tabs { BrowserTab, css }
-import ../helpers { Listener, is_in_sight, open_touch_screen, riff_names, show_songbook, steps }
+import ../helpers {
+  Listener, is_in_sight, open_window, riff_names, save_riff, show_songbook, steps,
+}
 import ../rules/lessons { Lesson }
 import ../sound/speakers { Speakers }
 
 with test_tabs, Speakers = Listener {}
-
-// Typing a long name takes too long.
-fn paste_riff(tab: BrowserTab, name: Str) {
-  tab.click("New riff")
-  tab.paste("Name", name)
-  tab.paste("Tab", "-2 -3 4")
-  tab.click("Save")
-}
 
 test "a riff with a long name has its Undo on the screen, and comes back whole" {
   set_time_limit(120s)
@@ -24,9 +18,9 @@ test "a riff with a long name has its Undo on the screen, and comes back whole" 
     ("slow blues ".repeat(100), 640, 320),
   )
 
-  tab = open_touch_screen(width, height)
+  tab = open_window(width, height, has_touch: true)
   show_songbook(tab)
-  paste_riff(tab, name)
+  save_riff(tab, name, "-2 -3 4")
   tab.tap("Delete")
   expect is_in_sight(tab.bounding_box("Undo"), width, height)
   expect tab.has_text(css(".toast"), "“{name[..10]}")
@@ -60,11 +54,11 @@ fn can_press_every_undo(tab: BrowserTab, width: Int, height: Int) -> Bool {
 test "whatever is undone, and however much, every Undo is on the screen and brings it back" {
   set_time_limit(240s)
   (width, height) = each((320, 568), (390, 844), (568, 320), (844, 340), (1024, 600))
-  tab = open_touch_screen(width, height)
+  tab = open_window(width, height, has_touch: true)
   tab.store(:local, "learned", json.encode(Lesson.all))
   tab.store(:local, "harp", `{"set_aside":{"blow":[-1,0,0,0,0,0,0,0,0,0]}}`)
   show_songbook(tab)
-  for i in 0..14 { paste_riff(tab, random_name(width + i)) }
+  for i in 0..14 { save_riff(tab, random_name(width + i), "-2 -3 4") }
   names = riff_names(tab)
 
   // The keyboard reaches the buttons that toasts have covered.

@@ -1,7 +1,7 @@
 import json
 import test_tabs { css, open_blank_tab, open_tab, wait }
 import ../helpers {
-  Listener, lit_rungs, open_bench, played, point, press_the_ringed_note, prompt, puff, rung,
+  Listener, hold, lit_rungs, open_bench, played, point, press_the_ringed_note, prompt, rung,
   sounding, three_wide, two_wide,
 }
 import ../sound/speakers { Speakers }
@@ -24,11 +24,11 @@ test "pressing each ringed note learns the first lesson, which is remembered" {
 
 test "a wrong note costs nothing, and the right one has to last a moment" {
   tab = open_tab("/")
-  puff(tab, "d")
+  hold(tab, "d")
   tab.press("f")
   wait(1s)
   expect played(tab) == ""
-  puff(tab, "f")
+  hold(tab, "f")
   expect played(tab) == "4"
   tab.click("From the top")
   expect played(tab) == ""
@@ -39,14 +39,14 @@ test "a chord that comes twice needs two breaths, on just those holes" {
   tab.click("Chug along")
   expect tab.texts(css(".rung.wanted")) == ["draw D4", "draw G4", "draw B4"]
   point(tab, 3.0, y: three_wide)
-  puff(tab, "d")
+  hold(tab, "d")
   expect played(tab) == ""
   point(tab, 2.0, y: three_wide)
   tab.key_down("d")
   wait(1s)
   expect played(tab) == "−123"
   tab.key_up("d")
-  for key in ["d", "f"] { puff(tab, key) }
+  for key in ["d", "f"] { hold(tab, key) }
   expect played(tab) == "−123 −123 123"
 }
 
@@ -58,7 +58,7 @@ test "the whistle is one long draw, with the hands closing and opening" {
   wait(200ms)
   expect played(tab) == ""
   for _ in 0..3 {
-    puff(tab, "a")
+    hold(tab, "a")
     wait(100ms)
   }
 
@@ -141,7 +141,7 @@ test "a riff is written and shown for the harmonica as it's tuned" {
 test "away from the Learn panel, nothing is asked for or counted" {
   tab = open_tab("/")
   tab.click("Retune")
-  puff(tab, "f")
+  hold(tab, "f")
   expect prompt(tab) == "" and tab.count(css(".rung.wanted")) == 0
   tab.click("Learn")
   expect played(tab) == ""

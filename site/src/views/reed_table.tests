@@ -1,6 +1,7 @@
 import test_tabs { BoundingBox, BrowserTab, css, open_blank_tab, wait }
 import ../helpers {
-  Listener, every_pair_of_reeds, ladder, lit_rungs, open_bench, row, set_tuning, sounding,
+  Listener, every_pair_of_reeds, is_in_sight, ladder, lit_rungs, open_bench, open_window, row,
+  scroll, set_tuning, sounding,
 }
 import ../plain
 import ../rules/harp { Harp }
@@ -43,21 +44,6 @@ test "three clicks in one place retune one reed, though the list of blues notes 
   expect tab.texts(css(".retuned")) == ["B♭3", "E♭7"]
 }
 
-fn open_bench_by_touch(width: Int, height: Int) -> BrowserTab {
-  tab = open_blank_tab()
-  tab.add_touch_screen()
-  tab.visit("/")
-  tab.resize(width, height)
-  tab.tap("Retune")
-  tab
-}
-
-// Scrolls the page by that many pixels, or as far as it goes.
-fn scroll(tab: BrowserTab, pixels: F64) {
-  tab.scroll_by(css("html"), 0.0, pixels)
-  wait(500ms)
-}
-
 // Taps a place in the window, whatever has come to be there.
 fn tap_spot(tab: BrowserTab, spot: BoundingBox) {
   top = tab.bounding_box(css("html")).y
@@ -69,7 +55,8 @@ fn tap_spot(tab: BrowserTab, spot: BoundingBox) {
 test "five taps on one spot retune one reed, though the chart above it grows" {
   set_time_limit(120s)
   (width, height) = each((390, 844), (768, 1024))
-  tab = open_bench_by_touch(width, height)
+  tab = open_window(width, height, has_touch: true)
+  tab.tap("Retune")
   start = tab.bounding_box("Raise draw 3")
 
   // The page is scrolled just far enough, or to its foot, which takes a phone's chart out of sight.
@@ -123,8 +110,8 @@ test "in every layout, all of the table's buttons are in the same place in any t
     (1920, 1080, false),
   )
 
-  tab = if has_touch { open_bench_by_touch(width, height) } else { open_bench() }
-  tab.resize(width, height)
+  tab = open_window(width, height, has_touch)
+  if has_touch { tab.tap("Retune") } else { tab.click("Retune") }
   for pixels in [0.0, 500.0, 2000.0] {
     set_tuning(tab, widest)
     scroll(tab, pixels)
@@ -144,14 +131,14 @@ test "in every layout, all of the table's buttons are in the same place in any t
 test "an Undo's toast covers none of the table's buttons" {
   set_time_limit(120s)
   (width, height) = each((360, 640), (390, 844), (844, 390), (768, 1024), (1024, 768), (1920, 1080))
-  tab = open_bench_by_touch(width, height)
+  tab = open_window(width, height, has_touch: true)
+  tab.tap("Retune")
   tab.store(:local, "harp", `{"set_aside":{"blow":[-1,0,0,0,0,0,0,0,0,0]}}`)
   tab.tap("Raise draw 3")
   for pixels in [0.0, 2000.0] {
     scroll(tab, pixels)
     toast = tab.bounding_box(css(".toast"))
-    expect 0.0 <= toast.x <= F64(width) - toast.width
-      and 0.0 <= toast.y <= F64(height) - toast.height
+    expect is_in_sight(toast, width, height)
     expect not tab.bounding_boxes(css(".stepper button")).any(button => button.overlaps(toast))
   }
 }
@@ -166,11 +153,8 @@ test "a long list of bends isn't cut off at the table's edge" {
 
 test "the table shows all of each hole's bends, on a laptop and on a phone" {
   set_time_limit(120s)
-  tab = open_blank_tab()
   (width, has_touch) = each((1280, false), (360, false), (360, true), (320, true))
-  if has_touch { tab.add_touch_screen() }
-  tab.visit("/")
-  tab.resize(width, 800)
+  tab = open_window(width, 800, has_touch)
   tab.click("Retune")
   for tuned in [widest] + every_pair_of_reeds()[..9] {
     set_tuning(tab, tuned)

@@ -7,7 +7,13 @@ with test_tabs, Speakers = Listener {}
 test "typed riffs are listed newest first, may share a name, and are kept between visits" {
   tab = open_songbook()
   expect riff_names(tab).is_empty() and tab.has_text(css("aside"), "No riffs yet")
-  for name in ["Porch", " Attic ", "Porch", "Yard"] { save_riff(tab, name, "4\n-4") }
+  for name in ["Porch", " Attic ", "Porch", "Yard"] {
+    tab.click("New riff")
+    tab.type("Name", name)
+    tab.paste("Tab", "4\n-4")
+    tab.click("Save")
+  }
+
   expect riff_names(tab) == ["Yard", "Porch", "Attic", "Porch"]
   reopen_songbook(tab)
   expect riff_names(tab) == ["Yard", "Porch", "Attic", "Porch"]

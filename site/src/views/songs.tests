@@ -1,8 +1,8 @@
 import json
 import test_tabs { BrowserTab, css, wait }
 import ../helpers {
-  Listener, open_songbook, played, point, press_the_ringed_note, prompt, puff, reopen_songbook,
-  retune_to, riff_names, save_riff, set_tuning, sounding, steps,
+  Listener, hold, open_songbook, played, point, press_the_ringed_note, prompt, reopen_songbook,
+  retune_to, riff_names, save_riff, scroll, set_tuning, sounding, steps,
 }
 import ../plain
 import ../rules/lessons { Lesson }
@@ -88,7 +88,7 @@ test "a riff is taught like a lesson, keeps its place through a retuning, and mo
   wait(1s)
   expect played(tab) == "6" and prompt(tab) == "Next: blow 6"
   tab.key_up("f")
-  puff(tab, "f")
+  hold(tab, "f")
   expect played(tab) == "6 6 ." and prompt(tab) == "Next: retune to reach B♭5"
   tab.click("Retune a reed")
   for _ in 0..2 { tab.click("Raise draw 6") }
@@ -109,7 +109,7 @@ test "rests at either end are skipped, and the ring is where the note was writte
 
   // As in a lesson, any hole that has the note will do.
   point(tab, 2.0)
-  puff(tab, "d")
+  hold(tab, "d")
   expect prompt(tab) == "You have it!"
   tab.click("From the top")
   expect prompt(tab) == "Next: blow 3"
@@ -129,10 +129,10 @@ test "turning the breath round counts as a fresh one, though the note is the sam
 test "a lesson and a riff each keep their place, and another night leaves riffs alone" {
   tab = open_songbook()
   save_riff(tab, "Porch", "4 -4 5")
-  puff(tab, "f")
-  puff(tab, "d")
+  hold(tab, "f")
+  hold(tab, "d")
   tab.click("Learn")
-  puff(tab, "f")
+  hold(tab, "f")
   tab.click("Songbook")
   expect played(tab) == "4 −4"
   tab.click("Learn")
@@ -155,11 +155,10 @@ test "each of 200 steps is in view within its list when it's due, and the page d
   tab = open_songbook()
   tab.resize(390, 844)
   save_riff(tab, "Long", "4 -4 ".repeat(100))
-  tab.scroll_by(css("html"), 0.0, -2000.0)
-  wait(500ms)
+  scroll(tab, -2000.0)
   (due, chart) = (css(".riff [aria-current]"), tab.bounding_box(css(".chart")))
   for i in 0..199 {
-    puff(tab, if i % 2 == 0 { "f" } else { "d" })
+    hold(tab, if i % 2 == 0 { "f" } else { "d" })
     expect is_in_its_list(tab, due)
   }
 
@@ -195,7 +194,7 @@ test "with vibrato held throughout, a long note counts once, and a fresh breath 
   wait(2s)
   tab.key_up("d")
   expect played(tab) == "−4"
-  puff(tab, "d")
+  hold(tab, "d")
   expect played(tab) == "−4 −4"
   press_the_ringed_note(tab)
   expect prompt(tab) == "You have it!" and Speakers.cue?.playing.has_vibrato == true

@@ -212,7 +212,7 @@ functions.
   the lessons, are only tested too, and so is Undo. Four fingers at once, and two tabs that retune in
   turn, are compared with plain models.
 - **Keeping riffs.** Each is stored under its own key, so that saving or deleting one writes no other.
-  Two tabs that save, edit, delete and undo are compared with a plain list, and test/real_audio.mjs
+  Two tabs that save, edit, delete and undo are compared with a plain list, and test/two_tabs.mjs
   has two save at the same instant. Tests also write and read back every rung, note and chord in 81
   tunings, and type, practice and record 200 steps.
 - **The layout.** Tests watch all the table's buttons through extreme tunings, in eight windows from

@@ -2,7 +2,8 @@
 // Tries a visit's first touch in the built page, since only a real browser holds its sound back.
 import assert from "node:assert/strict";
 import { setTimeout as sleep } from "node:timers/promises";
-import { ask, call, clickAt, close, eventually, fingerOn, openTab, touch } from "./support/chromium.mjs";
+import { ask, call, clickAt, close, eventually, fingerOn, openTab, press, touch } from "./support/chromium.mjs";
+import { tapTheSpeakers } from "./support/listening.mjs";
 
 const phone = { width: 390, height: 844, hasTouch: true };
 const laptop = { width: 1280, height: 800 };
@@ -11,23 +12,7 @@ const readout = "document.querySelector('.now').innerText";
 const rungs = "JSON.stringify([...document.querySelectorAll('.rung')].map(rung => rung.getBoundingClientRect()))";
 const says = words => eventually(readout, shown => shown === words, words);
 
-// This runs in the page. `isHeard` is whether the speakers have a note now, and not just the rails.
-function tapTheSpeakers() {
-  const connect = AudioNode.prototype.connect;
-  window.isHeard = () => false;
-  AudioNode.prototype.connect = function (target) {
-    const tap = connect.call(this, new AnalyserNode(this.context));
-    const wave = new Float32Array(tap.fftSize);
-    window.isHeard = () => (tap.getFloatTimeDomainData(wave), wave.some(sample => sample > 0.15));
-    return connect.call(this, target);
-  };
-}
-
 const hearsNote = () => eventually("isHeard()", isHeard => isHeard, "a note");
-
-const press = async (key, code, windowsVirtualKeyCode) => {
-  for (const type of ["keyDown", "keyUp"]) await call("Input.dispatchKeyEvent", { type, key, code, windowsVirtualKeyCode });
-};
 
 const middleOf = async selector => {
   const { x, y, width, height } = JSON.parse(await ask(`JSON.stringify(document.querySelector("${selector}").getBoundingClientRect())`));
@@ -49,11 +34,11 @@ const openings = {
   "a scroll": async () => drag(await middleOf(".view"), -80),
   "an interrupted touch": async () => drag(await fingerOn(1, 3, 0), 0, "touchCancel"),
   "a click": async () => clickAt(await middleOf(".view")),
-  "D": () => press("d", "KeyD", 68),
-  "X": () => press("x", "KeyX", 88),
-  "an arrow": () => press("ArrowRight", "ArrowRight", 39),
-  "Tab": () => press("Tab", "Tab", 9),
-  "Escape": () => press("Escape", "Escape", 27),
+  "D": () => press("d"),
+  "X": () => press("x"),
+  "an arrow": () => press("ArrowRight"),
+  "Tab": () => press("Tab"),
+  "Escape": () => press("Escape"),
 };
 
 // Whatever came first, a held note is either heard and named, or the readout says why not.
@@ -71,9 +56,7 @@ async function explainsAnySilence(opening) {
   );
 }
 
-try {
-  for (const opening in openings) await explainsAnySilence(opening);
-
+async function asksForATapUntilAFingerLifts() {
   await openTab({ script: tapTheSpeakers, screen: phone });
   const [before, c5] = [await ask(rungs), await fingerOn(1, 4, 2)];
   assert.equal(await ask(readout), "Tap once for sound");
@@ -87,13 +70,21 @@ try {
   await touch("touchStart", c5);
   await hearsNote();
   await says("C5 blow 4");
+}
 
+async function hearsAMouseAtOnce() {
   await openTab({ script: tapTheSpeakers, screen: laptop });
   assert.equal(await ask(readout), "Press a note, or hold Draw or Blow.");
   const { x, y } = await fingerOn(1, 4, 2);
   await call("Input.dispatchMouseEvent", { type: "mousePressed", x, y, button: "left", clickCount: 1 });
   await says("C5 blow 4");
   await hearsNote();
+}
+
+try {
+  for (const opening in openings) await explainsAnySilence(opening);
+  await asksForATapUntilAFingerLifts();
+  await hearsAMouseAtOnce();
 } finally {
   await close();
 }

@@ -63,8 +63,23 @@ export async function clickAt({ x, y }) {
   }
 }
 
-export const key = (type, letter) =>
-  call("Input.dispatchKeyEvent", { type, key: letter, code: `Key${letter.toUpperCase()}` });
+const keyCodes = { Tab: 9, Escape: 27, ArrowUp: 38, ArrowRight: 39 };
+
+// A key is a small letter, or one of those names.
+function sendKey(type, key) {
+  const [code, windowsVirtualKeyCode] = key in keyCodes
+    ? [key, keyCodes[key]]
+    : [`Key${key.toUpperCase()}`, key.toUpperCase().charCodeAt(0)];
+  return call("Input.dispatchKeyEvent", { type, key, code, windowsVirtualKeyCode });
+}
+
+export const keyDown = key => sendKey("keyDown", key);
+export const keyUp = key => sendKey("keyUp", key);
+
+export async function press(key) {
+  await keyDown(key);
+  await keyUp(key);
+}
 
 // A touchStart lists every finger that's down, and a touchEnd lists those that lift.
 export const touch = (type, ...touchPoints) => call("Input.dispatchTouchEvent", { type, touchPoints });
@@ -94,6 +109,13 @@ export async function typeRiff(name, tab) {
     await call("Input.insertText", { text });
   }
 }
+
+// Waits for the songbook to list just these riffs, which are given in alphabetical order.
+export const listsRiffs = (...names) => eventually(
+  `[...document.querySelectorAll(".songs li")].map(riff => riff.textContent).sort().join()`,
+  listed => listed === names.join(),
+  names.join(),
+);
 
 export async function eventually(expression, isRight, what) {
   let value;

@@ -65,6 +65,18 @@ test "from 320 to 500 pixels tall, the holes and the factory's rungs are in sigh
   }
 }
 
+test "the holes come before the title from 480 pixels wide, and up to 500 tall" {
+  (width, height, is_sideways) = each((480, 500, true), (479, 500, false), (480, 501, false))
+  tab = open_window(width, height, has_touch: true)
+  expect (tab.bounding_box(css(".comb")).y < tab.bounding_box(css("h1")).y) == is_sideways
+}
+
+test "the instrument is drawn shorter only under 360 pixels tall" {
+  (height, rung_height) = each((359, 26.75), (360, 31.0))
+  tab = open_window(640, height, has_touch: true)
+  expect tab.bounding_boxes(css(".rung")).all(box => box.height == rung_height)
+}
+
 test "on the shortest phone, each band and rung plays what's written on it, to its edges" {
   set_time_limit(240s)
   tab = open_window(640, 320, has_touch: true)

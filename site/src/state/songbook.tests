@@ -1,8 +1,8 @@
 import random
 import test_tabs { BrowserTab, becomes_true, css, wait }
 import ../helpers {
-  Listener, hold, open_songbook, played, prompt, reopen_songbook, riff_names, save_riff, steps,
-  written,
+  Listener, hold, open_songbook, played, prompt, reopen_songbook, retune_to, riff_names, row,
+  save_riff, steps, written,
 }
 import ../sound/speakers { Speakers }
 
@@ -93,6 +93,32 @@ test "a stored riff that can't be read costs no other, and isn't written over" {
   wait(1s)
   reopen_songbook(tab)
   expect riff_names(tab) == ["One"] and tab.stored_file("riffs/damaged")?.text() == damaged
+}
+
+// An earlier build wrote these for the tab "3 G4 -3':2 . -123 Bb5", in the blues in D. Blow 1 was
+// lowered once, and then Paddy Richter was chosen.
+const earlier_riff = `{"name":"Porch","steps":[`
+  + `{"target":{"written":{"hole":3,"breath":"blow","bend":0,"note":67}},"ticks":3},`
+  + `{"target":{"note":67},"ticks":3},`
+  + `{"target":{"written":{"hole":3,"breath":"draw","bend":1,"note":70}},"ticks":2},`
+  + `{"ticks":3},`
+  + `{"target":{"chord":[{"first":1,"last":3},"draw",null]},"ticks":3},`
+  + `{"target":{"note":82},"ticks":3}],"made":1799463228856}`
+
+const earlier_bench = `{"blow":[0,0,2,0,0,0,0,0,0,0],"draw":[0,0,0,0,0,0,0,0,0,0],`
+  + `"set_aside":{"blow":[-1,0,0,0,0,0,0,0,0,0],"draw":[0,0,0,0,0,0,0,0,0,0]}}`
+
+test "a riff, both tunings and a key that an earlier build saved still open" {
+  tab = open_songbook()
+  tab.store_file("riffs/325519e9-51f3-406a-b3ad-ad4ab3e3c56e", earlier_riff.bytes)
+  tab.store(:local, "harp", earlier_bench)
+  tab.store(:local, "root", "2")
+  reopen_songbook(tab)
+  expect tab.is_visible("Blues notes in D") and written(tab, "Porch") == "−2 −2 −3′:2 . −123 B♭5"
+  retune_to(tab, "Your own")
+  expect written(tab, "Porch") == "3 −2 −3′:2 . −123 B♭5"
+  tab.click("Retune")
+  expect tab.texts(css(".retuned")) == ["B3"] and row(tab, 1) == "B3, D4, D♭ C"
 }
 
 data Kept { name: Text, tab: Text, is_deleted: Bool = false }

@@ -1,7 +1,8 @@
 import random
 import test_tabs { css, open_tab, role, wait }
 import ../helpers {
-  Listener, every_pair_of_reeds, lit_rungs, open_bench, point, rung, set_tuning, sounding,
+  Listener, every_pair_of_reeds, lit_rungs, open_bench, open_window, point, readout, rung,
+  set_tuning, sounding,
 }
 import ../plain
 import ../rules/harp { Harp, Reed }
@@ -24,6 +25,21 @@ test "the speakers are left alone until the first key, and then play what the pl
   tab.key_up("d")
   expect Speakers.cue?.playing.breath is none
   expect tab.count(role(:alert)) == 0
+}
+
+test "of the keys, only the five start the sound, and not as part of a browser's shortcut" {
+  tab = open_tab("/")
+  for key in ["right", "x", "ctrl+d", "alt+d"] { tab.press(key) }
+  expect Speakers.cue is none
+  tab.press(each("a", "s", "d", "f", "v"))
+  expect Speakers.cue?.has_rails == true
+}
+
+test "on a touch screen, any key does in place of a tap" {
+  tab = open_window(1280, 800, has_touch: true)
+  expect Speakers.cue is none and readout(tab) == "Tap once for sound"
+  for key in each("right x", "right", "x").words() { tab.press(key) }
+  expect Speakers.cue?.has_rails == true and readout(tab) == "Press a note, or hold Draw or Blow."
 }
 
 test "Show me is heard when it's the first thing that's pressed, by the keyboard" {

@@ -1,13 +1,15 @@
 import json
 import random
-import test_tabs { BrowserTab, css }
+import test_tabs { BrowserTab, css, wait }
 import ../helpers {
-  Listener, is_in_sight, open_window, riff_names, save_riff, show_songbook, steps,
+  Listener, is_in_sight, open_songbook, open_window, riff_names, save_riff, show_songbook, steps,
 }
 import ../rules/lessons { Lesson }
 import ../sound/speakers { Speakers }
 
 with test_tabs, Speakers = Listener {}
+
+const undo_buttons = ".toast button:not(.toast-dismiss)"
 
 test "a riff with a long name has its Undo on the screen, and comes back whole" {
   set_time_limit(120s)
@@ -29,6 +31,37 @@ test "a riff with a long name has its Undo on the screen, and comes back whole" 
   expect riff_names(tab) == ["{name.trim()}"] and steps(tab) == "−2 −3 4"
 }
 
+test "a toast has the whole of a name of 24 letters, and shortens a longer one" {
+  (name, words) = each(
+    ("abcdefghijklmnopqrstuvwx", "“abcdefghijklmnopqrstuvwx” was deleted."),
+    ("abcdefghijklmnopqrstuvwxy", "“abcdefghijklmnopqrstuvw…” was deleted."),
+  )
+
+  tab = open_songbook()
+  save_riff(tab, name, "4")
+  tab.click("Delete")
+  expect tab.texts(css(".toast > span")) == [words]
+}
+
+test "a thirteenth Undo waits for room, and then has its whole time" {
+  set_time_limit(120s)
+  tab = open_songbook()
+  for i in 1..=13 { save_riff(tab, "R{i}", "4") }
+  for i in 1..=13 {
+    for button in ["R{i}", "Delete"] { tab.press_in(button, "enter") }
+    wait(50ms)
+  }
+
+  // The first Delete was 650 ms ago.
+  wait(9300ms)
+  expect tab.count(css(undo_buttons)) == 12 and tab.count(css(".toast"), showing: "R13") == 0
+  wait(100ms)
+  expect tab.count(css(".toast"), showing: "R13") == 1
+  wait(9s)
+  tab.click("Undo")
+  expect riff_names(tab) == ["R13"]
+}
+
 // A name is a few runs of narrow, wide or towering characters, with or without spaces.
 fn random_name(seed: Int) -> Text {
   var rng = random.new(seed), name: Text = "{seed}"
@@ -39,8 +72,6 @@ fn random_name(seed: Int) -> Text {
 
   name
 }
-
-const undo_buttons = ".toast button:not(.toast-dismiss)"
 
 fn can_press_every_undo(tab: BrowserTab, width: Int, height: Int) -> Bool {
   toasts = tab.bounding_boxes(css(".toast"))

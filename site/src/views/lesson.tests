@@ -1,8 +1,9 @@
 import json
+import sim { always }
 import test_tabs { css, open_blank_tab, open_tab, wait }
 import ../helpers {
-  Listener, hold, lit_rungs, open_bench, played, point, press_the_ringed_note, prompt, rung,
-  sounding, three_wide, two_wide,
+  Listener, hold, lit_rungs, open_bench, played, point, press_the_ringed_note, prompt, readout,
+  rung, sounding, three_wide, two_wide,
 }
 import ../sound/speakers { Speakers }
 
@@ -48,6 +49,37 @@ test "a chord that comes twice needs two breaths, on just those holes" {
   tab.key_up("d")
   for key in ["d", "f"] { hold(tab, key) }
   expect played(tab) == "−123 −123 123"
+}
+
+test "a chord counts though it's bent" {
+  tab = open_tab("/")
+  tab.click("Chug along")
+  point(tab, 2.0, y: three_wide)
+  tab.key_down("s")
+  for _ in 0..2 {
+    tab.key_down("d")
+    wait(200ms)
+    expect readout(tab) == "D♭4 F♯4 B♭4 draw 1–3, bent 1 semitone"
+    tab.key_up("d")
+  }
+
+  expect played(tab) == "−123 −123" and prompt(tab) == "Next: blow 1–3"
+}
+
+test "Show me plays the whistle with no break in the breath" {
+  tab = open_tab("/")
+  tab.click("The whistle")
+  tab.click("Show me")
+  for _ in 0..3 {
+    for (is_cupped, time) in [(true, 208ms), (false, 833ms)] {
+      expect Speakers.cue?.playing.is_cupped == is_cupped
+      always(() => sounding(tab) == "draw 3 4", () => wait(time - 1ms))
+      expect Speakers.cue?.playing.is_cupped == is_cupped
+      wait(1ms)
+    }
+  }
+
+  expect sounding(tab) == "" and prompt(tab) == "Next: draw 3–4, cupped"
 }
 
 test "the whistle is one long draw, with the hands closing and opening" {

@@ -1,8 +1,9 @@
 import json
+import sim { always }
 import test_tabs { BrowserTab, css, wait }
 import ../helpers {
-  Listener, hold, open_songbook, played, point, press_the_ringed_note, prompt, reopen_songbook,
-  retune_to, riff_names, save_riff, scroll, set_tuning, sounding, steps,
+  Listener, hold, open_songbook, played, point, press_the_ringed_note, prompt, readout,
+  reopen_songbook, retune_to, riff_names, save_riff, scroll, set_tuning, sounding, steps,
 }
 import ../plain
 import ../rules/lessons { Lesson }
@@ -50,6 +51,30 @@ test "Show me plays a riff as it was written, in its rhythm" {
   ])
   wait(50ms)
   expect heard(tab) == "rest" and tab.is_visible("Show me") and played(tab) == ""
+}
+
+test "Show me holds a note for five of the bass's bars, and uses none of the player's air" {
+  tab = open_songbook()
+  save_riff(tab, "Porch", "-4:60 4")
+  tab.click("Show me")
+  for (sound, time) in [("D5 draw 4", 12_500ms), ("C5 blow 4", 625ms)] {
+    wait(1ms)
+    expect heard(tab) == sound
+    always(
+      () => readout(tab) == sound and tab.attribute(css("meter"), "value") == "8000",
+      () => wait(time - 2ms),
+    )
+    wait(1ms)
+  }
+
+  wait(1ms)
+  expect heard(tab) == "rest"
+}
+
+test "a note that's out of reach is counted each time that it comes" {
+  tab = open_songbook()
+  save_riff(tab, "Porch", "Bb5 4 Bb5")
+  expect tab.texts(css(".unreached")) == ["2 notes are out of reach."]
 }
 
 test "a riff keeps its notes in each tuning, and its chords keep their holes" {

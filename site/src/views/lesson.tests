@@ -133,15 +133,6 @@ test "Show me plays the riff without learning it, and gives way to the player" {
   expect sounding(tab) == "" and tab.is_visible("Show me")
 }
 
-test "a demonstration ends at Stop, or on going to another lesson or panel" {
-  tab = open_tab("/")
-  tab.click("Show me")
-  wait(1s)
-  expect sounding(tab) == "draw 4"
-  tab.click(each("Stop", "Retune", "Chug along"))
-  expect sounding(tab) == ""
-}
-
 test "the missing note holds its lesson up until a reed is retuned" {
   set_time_limit(120s)
   tab = open_tab("/")

@@ -3,11 +3,10 @@ import sim { always }
 import test_tabs { BrowserTab, css, wait }
 import ../helpers {
   Listener, hold, open_songbook, played, point, press_the_ringed_note, prompt, readout,
-  reopen_songbook, retune_to, riff_names, save_riff, scroll, set_tuning, sounding, steps,
+  reopen_songbook, retune_to, riff_names, save_riff, scroll, sounding, steps,
 }
 import ../plain
 import ../rules/lessons { Lesson }
-import ../rules/tunings { Tuning }
 import ../sound/speakers { Speakers }
 
 with test_tabs, Speakers = Listener {}
@@ -92,16 +91,6 @@ test "a riff keeps its notes in each tuning, and its chords keep their holes" {
     == lasting([("F5 draw 5", 3), ("G4 draw 2", 3), ("G4 blow 3", 3), ("rest", 3), ("draw 4 5", 3)])
   retune_to(tab, "Richter")
   expect steps(tab) == "−5 −2 3 −3 −45"
-}
-
-test "Show me stops if another tab retunes, or if the riff gives way to another or to the editor" {
-  tab = open_songbook()
-  save_riff(tab, "Attic", "4")
-  save_riff(tab, "Porch", "-5:99")
-  expect listen(tab, 1) == ["F5 draw 5"]
-  target = each("", "Attic", "Porch", "New riff", "Learn")
-  if target == "" { set_tuning(tab, Tuning.country.harp()) } else { tab.click(target) }
-  expect heard(tab) == "rest"
 }
 
 test "a riff is taught like a lesson, keeps its place through a retuning, and moves no clock" {

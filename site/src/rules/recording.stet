@@ -1,9 +1,10 @@
 // Turns what the player plays into a riff's steps.
+import ./beat { beat_ms, ticks_a_beat }
 import ./chart
 import ./harp { Harp }
 import ./playing { Playing }
 import ./riff { Riff, Steps, max_steps }
-import ./step { Step, beat_ms, max_ticks, one_beat }
+import ./step { Step, max_ticks }
 import ./target { Target }
 
 // A slide is a pitch in the crack between two notes.
@@ -92,7 +93,7 @@ fn ticks_in(milliseconds: Int) -> Int {
   claim 0 <= result <= 99 and 2 * (625 * result - 3 * milliseconds) <= 625
   claim result == 99 or 2 * (3 * milliseconds - 625 * result) <= 625
 
-  min((2 * one_beat * milliseconds + beat_ms) / (2 * beat_ms), max_ticks)
+  min((2 * ticks_a_beat * milliseconds + beat_ms) / (2 * beat_ms), max_ticks)
 }
 
 pub fn free_name(riffs: [Riff]) -> Text {

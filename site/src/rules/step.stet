@@ -1,20 +1,21 @@
 // The steps that lessons and riffs are made of, and how the traveler plays them.
+import ./beat { beat_ms, ticks_a_beat }
 import ./chart
 import ./harp { Harp }
 import ./mouth { Mouth }
 import ./playing { Gesture, Playing }
 import ./target { Target }
 
-// A length is in thirds of one of the bass's beats.
+// How long a step lasts.
 pub const max_ticks = 99
 pub type Ticks = Int where 1 <= it <= max_ticks
 
-pub const one_beat: Ticks = 3
-pub const beat_ms = 625
+// A step that comes twice needs a break in the breath, or the two would run together.
+const break_between_repeats = 60ms
 
 // A step with no target is a rest. Its length is only for showing it, since it may be played at any
 // pace.
-pub data Step { target: Target?, ticks: Ticks = one_beat }
+pub data Step { target: Target?, ticks: Ticks = ticks_a_beat }
 
 pub fn Step.is_rest(self) -> Bool { @target is none }
 
@@ -89,11 +90,11 @@ pub fn demonstration(steps: [Step], harp: Harp) -> List<Gesture> {
     rest = Playing { ..playing, breath: none }
     playing = step.way(harp) else rest
 
-    // A step that comes twice needs a break in the breath, or the two would run together.
-    pause = if steps.get(i + 1) is some(next) and step.sounds_like(next) { 60ms } else { 0ms }
-    length = Duration.from_ms(step.ticks * beat_ms / one_beat)
+    is_repeated = steps.get(i + 1) is some(next) and step.sounds_like(next)
+    pause = if is_repeated { break_between_repeats } else { 0ms }
+    length = Duration.from_ms(step.ticks * beat_ms / ticks_a_beat)
     gestures.push(Gesture { playing, length: length - pause, step: i })
-    if pause > 0ms {
+    if is_repeated {
       gestures.push(Gesture {
         playing: Playing { ..playing, breath: none },
         length: pause,

@@ -1,11 +1,12 @@
 // Reading and writing a riff as harmonica tab, such as "−2 −3′ 4:2 . −123 B♭5".
 import unicode
+import ./beat { ticks_a_beat }
 import ./chart
 import ./harp { Harp, hole_count }
 import ./hole { Breath }
 import ./mouth { Mouth, max_width }
 import ./riff { Steps, max_steps }
-import ./step { Step, Ticks, one_beat }
+import ./step { Step, Ticks }
 import ./target { Target }
 
 // No retuning reaches below A♭3 or above E7.
@@ -148,5 +149,5 @@ fn write_step(step: Step, harp: Harp) -> Text {
     step.tab(harp)
   }
 
-  if step.ticks == one_beat { sound } else { "{sound}:{step.ticks}" }
+  if step.ticks == ticks_a_beat { sound } else { "{sound}:{step.ticks}" }
 }

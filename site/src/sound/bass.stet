@@ -1,8 +1,9 @@
 // Someone in the next compartment, who plucks a twelve-bar blues on a bass.
+import ../rules/beat { ticks_a_beat }
 import ../rules/blues { Root }
 import ../rules/notes { semitone }
 import ./filter { Filter }
-import ./shuffle { Tick, bars_a_chorus, ticks_a_bar, ticks_a_beat }
+import ./shuffle { ChorusPlace, bars_a_chorus, ticks_a_bar }
 
 // Each bar's chord, in semitones above the root.
 const chords: [Int; bars_a_chorus] = [0, 0, 0, 0, 5, 5, 0, 0, 7, 5, 0, 7]
@@ -13,10 +14,10 @@ const figure = [0, 12, 10, 7]
 const low_e = 40
 
 // Each note is plucked twice, long and then short, so the tick in the middle of a beat has none.
-fn note_at(tick: Tick, root: Root) -> Int? {
-  if tick % ticks_a_beat == 1 { return none }
-  chord = root + chords[tick / ticks_a_bar]
-  low_e + (chord - low_e).floor_mod(12) + figure[tick % ticks_a_bar / ticks_a_beat]
+fn note_at(place: ChorusPlace, root: Root) -> Int? {
+  if place % ticks_a_beat == 1 { return none }
+  chord = root + chords[place / ticks_a_bar]
+  low_e + (chord - low_e).floor_mod(12) + figure[place % ticks_a_bar / ticks_a_beat]
 }
 
 pub type Bass {
@@ -30,10 +31,10 @@ pub type Bass {
 
 pub fn Bass.new(rate: F64) -> Bass { Bass { rate, wall: Filter(420.0, 0.8, rate) } }
 
-pub fn Bass.tick(edit self, tick: Tick, root: Root) {
-  note = note_at(tick, root) else return
+pub fn Bass.play_at(edit self, place: ChorusPlace, root: Root) {
+  note = note_at(place, root) else return
   @step = notes.hertz(note * semitone) / @rate
-  @energy = if tick % ticks_a_beat == 0 { 1.0 } else { 0.7 }
+  @energy = if place % ticks_a_beat == 0 { 1.0 } else { 0.7 }
 }
 
 // The string is a sawtooth, and the wall takes its edge off.
@@ -49,5 +50,5 @@ pub fn Bass.next(edit self) -> F64 {
 test "the bass plays the twelve bars in the key that's chosen" {
   bars = List.filled_by(12, bar => notes.letter(note_at(bar * 12, 7) else 0))
   expect bars.join(" ") == "G G G G C C G G D C G D"
-  expect [0, 1, 2, 3, 6, 9].map(tick => note_at(tick, 0) else 0) == [48, 0, 48, 60, 58, 55]
+  expect [0, 1, 2, 3, 6, 9].map(place => note_at(place, 0) else 0) == [48, 0, 48, 60, 58, 55]
 }

@@ -82,9 +82,9 @@ pub fn Mixer.fill(edit self, edit output: [F32]) {
 }
 
 fn Mixer.keep_time(edit self) {
-  tick = @shuffle.advance(@block.size) else return
-  @rails.tick(tick)
-  if @cue.bass_key is some(root) { @bass.tick(tick, root) }
+  place = @shuffle.advance(@block.size) else return
+  @rails.play_at(place)
+  if @cue.bass_key is some(root) { @bass.play_at(place, root) }
 }
 
 // A sound that's switched on or off fades for a moment, since a sudden change would click.

@@ -1,6 +1,7 @@
 // The rumble under the floor, and the wheels going over the joints in the rails.
+import ../rules/beat { ticks_a_beat }
 import ./filter { Filter, Noise }
-import ./shuffle { Tick, ticks_a_beat }
+import ./shuffle { ChorusPlace }
 
 pub type Rails {
   noise: Noise,
@@ -22,9 +23,9 @@ pub fn Rails.new(rate: F64) -> Rails {
 }
 
 // A truck's two axles cross each joint as "da-dum", and the second lands on the beat.
-pub fn Rails.tick(edit self, tick: Tick) {
-  accent = if (tick + 1) / ticks_a_beat % 2 == 1 { 1.0 } else { 0.6 }
-  match tick % ticks_a_beat {
+pub fn Rails.play_at(edit self, place: ChorusPlace) {
+  accent = if (place + 1) / ticks_a_beat % 2 == 1 { 1.0 } else { 0.6 }
+  match place % ticks_a_beat {
     0 => @knock = accent
     2 => @knock = 0.6 * accent
     else => {}

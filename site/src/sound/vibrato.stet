@@ -1,9 +1,10 @@
 // The throat's pulse, which takes the pitch and the loudness down together and brings them back.
 import math { tau }
+import ../rules/beat { beat_ms }
 import ../rules/hole { Dip, deepest_dip }
-import ./shuffle { beats_a_minute }
 
-const pulses_a_second = 3.0 * beats_a_minute / 60.0
+const pulses_a_beat = 3.0
+const pulses_a_second = pulses_a_beat * 1000.0 / F64(beat_ms)
 
 // How much of the loudness is lost at the bottom of a pulse.
 const deepest_loss = 0.3

@@ -4,20 +4,14 @@ import ../rules/hole { Breath, Pull }
 import ../rules/mouth { Tone }
 import ../rules/notes { semitone }
 import ../rules/playing { Playing }
-import ./filter { Filter, Noise, ease }
+import ./filter { ease }
+import ./hands { Hands }
+import ./hiss { Hiss }
 import ./vibrato { Vibrato }
 import ./voice { Voice }
 
-// How long the tongue and the hands take to move, in seconds.
+// How long the tongue takes to move, in seconds.
 const bend_lag = 0.035
-const cup_lag = 0.06
-
-// Where the hands resonate when they're open, and when they're as tight as they go, in hertz.
-const open_hands = 7000.0
-const tightest_hands = 711.0
-
-// The hands loosen for a high note faster than its reed speaks, but not so fast as to click.
-const loosen_lag = 0.012
 
 pub type Reeds {
   rate: F64,
@@ -25,12 +19,9 @@ pub type Reeds {
   flow: Breath = :draw,
   pulls: [F64; hole_count] = [0.0; hole_count],
   vibrato: Vibrato = Vibrato(),
-  cup: F64 = 0.0,
-  closed_hands: F64 = tightest_hands,
+  hiss: Hiss,
+  hands: Hands,
   gain: F64 = 0.0,
-  noise: Noise,
-  hiss: Filter,
-  hands: Filter,
 }
   claim @voices.size == 10
 
@@ -38,13 +29,7 @@ pub type Reeds {
   claim every voice in @voices { voice.is_silent() or voice.breath == @flow }
 
 pub fn Reeds.new(rate: F64) -> Reeds {
-  Reeds {
-    rate,
-    voices: List.filled(hole_count, Voice()),
-    noise: Noise(48271.0),
-    hiss: Filter(2400.0, 0.8, rate),
-    hands: Filter(9000.0, 0.7, rate),
-  }
+  Reeds { rate, voices: List.filled(hole_count, Voice()), hiss: Hiss(rate), hands: Hands(rate) }
 }
 
 pub fn Reeds.is_silent(self) -> Bool { @voices.all(voice => voice.is_silent()) }
@@ -140,7 +125,7 @@ pub fn Reeds.fill(edit self, edit block: [F64], harp: Harp, playing: Playing) {
     voice.add_to(edit block, @rate)
   }
 
-  @move_hands(tones, playing.is_cupped, elapsed)
+  @hands.move(playing.is_cupped, tones.max_by(tone => tone.pitch)?.pitch, elapsed)
   @shape(edit block, playing.lips.width())
 }
 
@@ -184,27 +169,14 @@ fn Reeds.follow(edit self, harp: Harp, playing: Playing, elapsed: F64) -> List<T
   })
 }
 
-// The hands close to just under the highest note. Any tighter, and they'd smother the note itself
-// along with its overtones.
-fn Reeds.move_hands(edit self, tones: [Tone], is_cupped: Bool, elapsed: F64) {
-  @cup = ease(@cup, if is_cupped { 1.0 } else { 0.0 }, elapsed, cup_lag)
-  highest = tones.max_by(tone => tone.pitch) else return
-  wanted = max(0.8 * notes.hertz(highest.pitch), tightest_hands)
-  @closed_hands = ease(@closed_hands, wanted, elapsed, loosen_lag)
-}
-
-// Closing the hands sweeps a resonance down through the harmonics, which is the "wah".
+// Takes the voices' sound through the hiss and the hands, and sets its loudness.
 fn Reeds.shape(edit self, edit block: [F64], width: Int) {
   claim identical((@voices, @flow, @pulls, @vibrato), old (@voices, @flow, @pulls, @vibrato))
 
-  @hands.tune(open_hands * (@closed_hands / open_hands).pow(@cup), 0.7 + 1.5 * @cup, @rate)
-
   // One breath is shared among the holes, so a chord is only a little louder than a note.
-  gain = @vibrato.level() * (0.26 - 0.11 * @cup) / F64(width).pow(0.4)
+  gain = @vibrato.level() * (0.26 - 0.11 * @hands.cup) / F64(width).pow(0.4)
   for edit sample in block {
     @gain += (gain - @gain) * 100.0 / @rate
-    @hiss.feed(@noise.next())
-    @hands.feed(sample + 0.16 * sample.abs() * @hiss.band)
-    sample = @gain * @hands.low
+    sample = @gain * @hands.muffle(@hiss.roughen(sample))
   }
 }

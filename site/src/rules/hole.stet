@@ -58,14 +58,26 @@ pub fn Hole.pitch(self, breath: Breath, pull: Pull) -> Int {
   // The lower reed doesn't bend, and the higher one follows the pull for as long as it has room.
   claim if own <= other { result == own } else { result == max(own - pull, other + 50) }
 
+  @reed(breath) * semitone - @cents_bent(breath, pull)
+}
+
+// How much of a pull the reed has room for.
+fn Hole.cents_bent(self, breath: Breath, pull: Pull) -> Int {
   gap = (@reed(breath) - @reed(breath.opposite())) * semitone
-  room = max(gap - clearance, 0)
-  @reed(breath) * semitone - min(pull, room)
+  min(pull, max(gap - clearance, 0))
+}
+
+// How far a bend and a vibrato together take a reed below its own note. The synthesizer goes by
+// this.
+pub fn Hole.cents_down(self, breath: Breath, pull: Pull, dip: Dip) -> Int {
+  claim 100 * @reed(breath) - result == @dipped_pitch(breath, pull, dip)
+
+  if @reed(breath) > @reed(breath.opposite()) { @cents_bent(breath, pull) + dip } else { 0 }
 }
 
 // The pitch that the hole sounds partway through a vibrato's pulse. Nothing may pass the lower
 // reed, so that reed can't dip. The deepest bend still leaves room for the whole of one.
-pub fn Hole.dipped_pitch(self, breath: Breath, pull: Pull, dip: Dip) -> Int {
+pub spec fn Hole.dipped_pitch(self, breath: Breath, pull: Pull, dip: Dip) -> Int {
   spec held = @pitch(breath, pull)
 
   // The higher reed has the whole dip, however far it's bent, and the lower one has none.

@@ -46,7 +46,8 @@ pub fn Mouth.around(place: Place, width: Width) -> Mouth {
 // One reed that's sounding, at a pitch in cents.
 pub data Tone { hole: HoleNumber, breath: Breath, pitch: Int }
 
-// What the harmonica sounds. Both the speakers and the screen go by this.
+// What the harmonica sounds. The screen, the lessons and Record go by this. The synthesizer glides
+// from one pitch to the next, so Mixer.fill claims the same rules of it.
 pub fn tones(harp: Harp, mouth: Mouth, breath: Breath?, pull: Pull) -> List<Tone> {
   // With no breath there's silence, and with one, each hole under the mouth sounds once.
   claim result.size == (if breath is none { 0 } else { mouth.last - mouth.first + 1 })

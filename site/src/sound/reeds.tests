@@ -1,4 +1,5 @@
 import ../plain
+import ../rules/hole { Breath }
 import ../rules/mouth { Mouth }
 import ../rules/step
 import ../rules/tablature

@@ -1,8 +1,7 @@
 // The sound of one hole, built up from its harmonics.
 import math { tau }
 import ../rules/hole { Breath }
-import ../rules/mouth { Tone }
-import ../rules/notes
+import ../rules/notes { Note, semitone }
 
 const harmonics = 16
 
@@ -30,11 +29,11 @@ pub fn Voice.new() -> Voice { Voice {} }
 
 pub fn Voice.is_silent(self) -> Bool { @level == 0.0 }
 
-// `bend` is how far the tone is below the reed's own pitch, in cents.
-pub fn Voice.give_air(edit self, tone: Tone, bend: Int, rate: F64) {
-  claim @has_air and @breath == tone.breath and @pitch == tone.pitch
+// `note` is the reed's own, and `bend` is how many cents below that it's to sound.
+pub fn Voice.give_air(edit self, breath: Breath, note: Note, bend: Int, rate: F64) {
+  claim @has_air and @breath == breath and @pitch == 100 * note - bend
 
-  (@has_air, @breath, @pitch) = (true, tone.breath, tone.pitch)
+  (@has_air, @breath, @pitch) = (true, breath, note * semitone - bend)
   hertz = notes.hertz(@pitch)
   (@turn_x, @turn_y) = ((tau * hertz / rate).cos(), (tau * hertz / rate).sin())
 

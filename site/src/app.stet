@@ -5,8 +5,8 @@ import ./rules/pose
 import ./scene/compartment { Compartment }
 import ./sound/speakers { Speakers, WebAudio }
 import ./state/keyboard
+import ./state/panels
 import ./state/player
-import ./state/practice
 import ./state/speaker
 import ./state/workbench
 import ./views/instrument { Instrument }
@@ -18,7 +18,7 @@ with Speakers = WebAudio {}
 
 view Page() {
   // While the table of reeds shows, room is kept for the tallest chart, so that it never moves.
-  live spare_height = if practice.panel == :retune { pose.room_to_grow(workbench.tuned) } else { 0 }
+  live spare_height = if panels.current == :retune { pose.room_to_grow(workbench.tuned) } else { 0 }
 
   <main
     class="dark"

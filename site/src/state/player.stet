@@ -1,12 +1,10 @@
 // What the player's hands are doing, and what that makes the harmonica play.
 import ../rules/controls { Control, Held, Holder }
 import ../rules/finger { Finger, Fingers, Spot }
-import ../rules/harp { Reed }
 import ../rules/hole { Breath }
 import ../rules/lungs { Air }
-import ../rules/mouth { Mouth }
 import ../rules/notes { semitone }
-import ../rules/playing { Gesture, Playing }
+import ../rules/playing { Playing }
 import ../rules/pose { Arrow, Pose }
 import ./workbench
 
@@ -16,11 +14,11 @@ var fingers = Fingers()
 var last_breath = Breath.draw
 pub var air: Air = lungs.at_rest
 
-// What the traveler is playing unaided. The player's own breath always cuts that short.
-var shown: Gesture? = none
+// What show_me.stet has the traveler play in the player's place.
+var unaided: Playing? = none
 
 // A finger breathes by itself, unless a key or a pad says otherwise.
-live effort: Breath? = @held.breath() else @fingers.latest()?.breath
+pub live effort: Breath? = @held.breath() else @fingers.latest()?.breath
 
 // The way that the player is trying to breathe, if their lungs can go no further.
 pub live spent_breath: Breath? = if @effort is some(way) and not lungs.allow(@air, way) {
@@ -37,12 +35,13 @@ pub live own = Playing {
   has_vibrato: @held.has(:vibrato),
 }
 
-pub live now = @shown?.playing else @own
-pub live shown_step = @shown?.step
+pub live now = @unaided else @own
 pub live lips = @now.lips
 pub live is_cupped = @now.is_cupped
 pub live tones = @now.tones(workbench.tuned)
 pub live heard = @tones.filter_map(tone => notes.heard_as(tone.pitch))
+
+pub fn set_unaided(playing: Playing?) { @unaided = playing }
 
 pub fn is_holding(control: Control) -> Bool { @held.has(control) }
 
@@ -108,28 +107,6 @@ task breathe {
     await sleep(100ms)
     @air = lungs.after(@air, @effort, 100)
   }
-}
-
-pub action perform(gestures: List<Gesture>) {
-  restart if running
-
-  on_exit(() => @shown = none)
-  for gesture in gestures {
-    @shown = gesture
-    await sleep(gesture.length)
-  }
-}
-
-task give_way {
-  run while perform.running and @effort is not none
-
-  perform.stop()
-}
-
-// Even a reed that's being tried out is sounded by moving the mouth to its hole.
-pub fn try_out(reed: Reed) {
-  playing = Playing { lips: Mouth { first: reed.hole, last: reed.hole }, breath: reed.breath }
-  perform([Gesture { playing, length: 450ms }])
 }
 
 // A key that's let go in another window is never reported, and its note would drone on.

@@ -7,27 +7,23 @@ import ../rules/night
 import ../rules/step { Step }
 import ../rules/target { shortest_note }
 import ./editor
+import ./panels
 import ./player
 import ./recorder
 import ./songbook
 import ./undo
 import ./workbench
 
-pub table Panel | title: Str {
-  learn         | "Learn"
-  retune        | "Retune"
-  songbook      | "Songbook"
-  help          | "How to play"
-}
-
 live saved = storage.slot("learned", List<Lesson>())
 
-pub var panel = Panel.learn
 pub var lesson = next_to_learn() else Lesson.scale
 
 // The lesson and the riff each keep their place while the other is being played.
 var lesson_place: Size = 0
 var riff_place: Size = 0
+
+// How many times the player has gone to the top of a lesson or a riff.
+pub var attempts = 0
 
 // The breath of the note that has just counted, while it would count again for the next step.
 var counted_breath: Breath? = none
@@ -36,7 +32,7 @@ pub live hours_passed = night.hours_passed(@saved.value)
 pub live is_dawn = @hours_passed == night.hours_until_dawn
 
 live riff_steps: List<Step> = songbook.chosen?.steps else []
-live is_on_riff = @panel == :songbook
+live is_on_riff = panels.current == :songbook
 live place = if @is_on_riff { @riff_place } else { @lesson_place }
 pub live steps = if @is_on_riff { @riff_steps } else { @lesson.steps() }
 pub live steps_done = step.next_due(@steps, @place)
@@ -45,7 +41,7 @@ pub live has_begun = @place > 0
 pub live is_finished = @steps_done == @steps.size
 
 // The rest of the time, the player is left to play as they like.
-pub live is_teaching = @panel == :learn
+pub live is_teaching = panels.current == :learn
   or (@is_on_riff
     and songbook.chosen is not none
     and editor.typed is none
@@ -61,14 +57,7 @@ pub fn is_learned(lesson: Lesson) -> Bool { @saved.value.has(lesson) }
 
 pub fn next_to_learn() -> Lesson? { Lesson.all.first_where(it => not is_learned(it)) }
 
-pub fn open(panel: Panel) {
-  player.perform.stop()
-  if panel != :songbook { recorder.stop() }
-  @panel = panel
-}
-
 pub fn begin(lesson: Lesson) {
-  open(:learn)
   @lesson = lesson
   start_over()
 }
@@ -79,7 +68,7 @@ pub fn begin_riff(id: Str) {
 }
 
 pub fn start_over() {
-  player.perform.stop()
+  @attempts += 1
   go_to(0)
 }
 
@@ -92,7 +81,6 @@ task start_changed_riff_over {
   restart on songbook.chosen_id, @riff_steps
 
   @riff_place = 0
-  if @is_on_riff { player.perform.stop() }
 }
 
 pub action start_another_night() {
@@ -103,16 +91,6 @@ pub action start_another_night() {
   if await undo.offer("The lessons have started over.") {
     for earlier in forgotten { learn(earlier) }
   }
-}
-
-pub fn demonstrate() { player.perform(step.demonstration(@steps, workbench.tuned)) }
-
-// A demonstration is worked out for one tuning, and would play wrong notes in another. An Undo or
-// another tab can retune while it plays.
-task end_stale_demonstration {
-  restart on workbench.tuned, editor.typed is none
-
-  if player.shown_step is not none { player.perform.stop() }
 }
 
 task count_step {

@@ -14,9 +14,7 @@ live sound = Sound.of(workbench.tuned, player.own)
 fn now() -> Int { Clock.monotonic_micros() / 1000 }
 
 pub fn start() {
-  if @is_recording { return }
-  player.perform.stop()
-  @current = Take()
+  if not @is_recording { @current = Take() }
 }
 
 pub fn stop() {

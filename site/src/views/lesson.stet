@@ -3,9 +3,10 @@ import icons { Icon }
 import ../rules/lessons { Lesson }
 import ../rules/night
 import ../rules/step { Step }
-import ../state/player
+import ../state/panels
 import ../state/practice
 import ../state/recorder
+import ../state/show_me
 import ../state/workbench
 
 pub view CurrentLesson() {
@@ -21,13 +22,13 @@ pub view Card(title: Str, children: view()) {
       for i, step in practice.steps key i { <RiffStep index={i} step={step}/> }
     </ol>
     <div class="row">
-      if player.shown_step is none {
-        <button on.click={practice.demonstrate()}><Icon name={icons.play}/>"Show me"</button>
+      if show_me.step_shown is none {
+        <button on.click={show_me.start()}><Icon name={icons.play}/>"Show me"</button>
       } else {
-        <button on.click={player.perform.stop()}><Icon name={icons.square}/>"Stop"</button>
+        <button on.click={show_me.stop()}><Icon name={icons.square}/>"Stop"</button>
       }
       if practice.out_of_reach > 0 {
-        <button class="primary" on.click={practice.open(:retune)}>"Retune a reed"</button>
+        <button class="primary" on.click={panels.open(:retune)}>"Retune a reed"</button>
       }
       if practice.has_begun {
         <button class="ghost" on.click={practice.start_over()}>"From the top"</button>
@@ -43,7 +44,7 @@ view RiffStep(index: Int, step: Step) {
     class.bend={(way?.pull else 0) > 0}
     class.rest={step.is_rest()}
     class.played={
-      (practice.has_begun and index < practice.steps_done) or index == player.shown_step
+      (practice.has_begun and index < practice.steps_done) or index == show_me.step_shown
     }
     aria-current={if index == practice.steps_done { "step" } else { none }}
     data-breath={way?.breath?.name}
@@ -97,7 +98,7 @@ pub view Prompt() {
         <Icon name={icons.square}/>"Stop"
       </button>
     }
-    if practice.panel == :learn
+    if panels.current == :learn
         and practice.is_finished
         and practice.next_to_learn() is some(next) {
       <button class="primary small" on.click={practice.begin(next)}>"Next lesson"</button>

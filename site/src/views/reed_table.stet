@@ -5,6 +5,7 @@ import ../rules/harp { HoleNumber, Reed, Shift, hole_count }
 import ../rules/notes
 import ../rules/tunings { Tuning }
 import ../state/player
+import ../state/show_me
 import ../state/workbench
 
 data Row { hole: HoleNumber }
@@ -68,7 +69,7 @@ view Step(reed: Reed, semitones: Shift) {
     disabled={not workbench.tuned.can_retune(reed, semitones)}
     on.click={
       workbench.make(:retune(reed, semitones))
-      player.try_out(reed)
+      show_me.try_out(reed)
     }
   >
     if semitones < 0 { "−" } else { "+" }

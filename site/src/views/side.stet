@@ -1,6 +1,6 @@
 // The panels beside the harmonica.
 import widgets/tabs
-import ../state/practice { Panel }
+import ../state/panels { Panel }
 import ./blues_notes { BluesNotes }
 import ./help { Help }
 import ./lesson { CurrentLesson, LessonList }
@@ -13,15 +13,15 @@ pub view Side() {
       id="side"
       aria-label="Panels"
       items={Panel.all}
-      selected={practice.panel}
+      selected={panels.current}
       // Here these arrows choose a panel, so they mustn't move the mouth too.
       on.keydown={if event.key is "ArrowLeft" | "ArrowRight" { event.stop_propagation() }}
-      on.select={practice.open(value)}
+      on.select={panels.open(value)}
     >
       view label(panel) { {panel.title} }
     </tabs.Tabs>
     <tabs.Panel id="side" class="stack panel">
-      match practice.panel {
+      match panels.current {
         :learn => {
           <CurrentLesson/>
           <LessonList/>

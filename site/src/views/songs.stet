@@ -3,9 +3,9 @@ import icons { Icon }
 import page
 import ../rules/riff { Riff }
 import ../state/editor
-import ../state/player
 import ../state/practice
 import ../state/recorder
+import ../state/show_me
 import ../state/songbook
 import ./lesson { Card }
 import ./riff_form { RiffForm }
@@ -30,7 +30,7 @@ pub view Songbook() {
 }
 
 view ChosenRiff(chosen: Riff) {
-  live followed = player.shown_step else min(practice.steps_done, practice.steps.size - 1)
+  live followed = show_me.step_shown else min(practice.steps_done, practice.steps.size - 1)
 
   task follow_step {
     restart on @followed, songbook.chosen_id, practice.steps

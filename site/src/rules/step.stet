@@ -39,6 +39,14 @@ pub fn next_due(steps: [Step], reached: Size) -> Size {
   steps.size
 }
 
+// A lesson or a riff, and how far the player has got. While it isn't being taught, it asks for
+// nothing, and they're left to play as they like.
+pub data Exercise { steps: List<Step>, reached: Size, is_taught: Bool }
+
+pub fn Exercise.steps_done(self) -> Size { next_due(@steps, @reached) }
+
+pub fn Exercise.is_finished(self) -> Bool { @steps_done() == @steps.size }
+
 // Whether two steps are the same note, however each was written, or the same chord.
 fn Step.sounds_like(self, other: Step) -> Bool {
   one = @target else return false

@@ -1,6 +1,6 @@
 // The country that slides past the window. Each layer repeats every 400 units, so it can loop.
 import random
-import ../state/practice
+import ../state/course
 
 data Star { x: Int, y: Int, radius: F64 }
 
@@ -14,7 +14,7 @@ fn scatter_stars() -> List<Star> {
 }
 
 pub view Landscape() {
-  <g class="landscape" data-hours={practice.hours_passed}>
+  <g class="landscape" data-hours={course.hours_passed}>
     <Sky/>
     <Country/>
   </g>
@@ -31,10 +31,7 @@ view Sky() {
   <g class="stars">
     for i, star in stars key i { <circle cx={star.x} cy={star.y} r={star.radius}/> }
   </g>
-  <g
-    class="moon"
-    style.translate="{20 * practice.hours_passed}px {practice.hours_passed.pow(2) * 2}px"
-  >
+  <g class="moon" style.translate="{20 * course.hours_passed}px {course.hours_passed.pow(2) * 2}px">
     <circle cx="640" cy="92" r="30" opacity="0.08"/>
     <circle cx="640" cy="92" r="17"/>
     <path d="M632 86a3 3 0 1 0 .1 0M646 93a4 4 0 1 0 .1 0M636 99a2 2 0 1 0 .1 0" fill="#d3cfba"/>

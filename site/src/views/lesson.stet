@@ -3,6 +3,7 @@ import icons { Icon }
 import ../rules/lessons { Lesson }
 import ../rules/night
 import ../rules/step { Step }
+import ../state/course
 import ../state/panels
 import ../state/practice
 import ../state/recorder
@@ -10,7 +11,7 @@ import ../state/show_me
 import ../state/workbench
 
 pub view CurrentLesson() {
-  <Card title={practice.lesson.title}><p>{lessons.advice(practice.lesson)}</p></Card>
+  <Card title={course.lesson.title}><p>{lessons.advice(course.lesson)}</p></Card>
 }
 
 // The steps that are being taught, whether a lesson's or a riff's.
@@ -56,25 +57,25 @@ view RiffStep(index: Int, step: Step) {
 
 pub view LessonList() {
   <p class="clock">
-    <strong>"{night.clock(practice.hours_passed)}. "</strong>
-    if practice.is_dawn {
+    <strong>"{night.clock(course.hours_passed)}. "</strong>
+    if course.is_dawn {
       "The sun is up, and you can play. Turn on the bass, and make up your own. "
       <button class="link" on.click={practice.start_another_night()}>"Ride another night"</button>
     } else {
-      "{(night.hours_until_dawn - practice.hours_passed).with_noun("lesson")} until sunrise."
+      "{(night.hours_until_dawn - course.hours_passed).with_noun("lesson")} until sunrise."
     }
   </p>
   <ol class="line" aria-label="Lessons">
     for lesson in Lesson.all {
-      <li class.learned={practice.is_learned(lesson)}>
+      <li class.learned={course.is_learned(lesson)}>
         <button
           class="plain"
-          aria-current={if lesson == practice.lesson { "true" } else { none }}
-          on.click={practice.begin(lesson)}
+          aria-current={if lesson == course.lesson { "true" } else { none }}
+          on.click={practice.begin_lesson(lesson)}
         >
           {lesson.title}
         </button>
-        if practice.is_learned(lesson) { <small>"learned"</small> }
+        if course.is_learned(lesson) { <small>"learned"</small> }
       </li>
     }
   </ol>
@@ -98,10 +99,8 @@ pub view Prompt() {
         <Icon name={icons.square}/>"Stop"
       </button>
     }
-    if panels.current == :learn
-        and practice.is_finished
-        and practice.next_to_learn() is some(next) {
-      <button class="primary small" on.click={practice.begin(next)}>"Next lesson"</button>
+    if course.up_next is some(next) {
+      <button class="primary small" on.click={practice.begin_lesson(next)}>"Next lesson"</button>
     }
   </p>
 }

@@ -4,6 +4,10 @@
 .now { flex: 1; margin: 0; color: var(--breath, var(--faint)); line-height: 1.2; }
 .now strong { margin-inline-end: 4px; font: 700 calc(1.35 * var(--rem))/1 var(--font-heading); }
 
+.prompt { display: flex; align-items: center; gap: 10px; margin: 0; line-height: 1.2; }
+.prompt:has(button), .prompt button { flex: none; }
+.prompt b { color: var(--breath, var(--loss)); }
+
 label { display: flex; align-items: center; gap: 8px; color: var(--faint); font-size: calc(0.8 * var(--rem)); }
 meter { width: clamp(48px, 9vw, 110px); }
 meter::-webkit-meter-bar { background: var(--line); }

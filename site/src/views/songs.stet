@@ -7,7 +7,7 @@ import ../state/practice
 import ../state/recorder
 import ../state/show_me
 import ../state/songbook
-import ./lesson { Card }
+import ./card { Card }
 import ./riff_form { RiffForm }
 
 pub view Songbook() {

@@ -7,12 +7,12 @@ import ./sound/speakers { Speakers, WebAudio }
 import ./state/keyboard
 import ./state/panels
 import ./state/player
-import ./state/speaker
 import ./state/workbench
 import ./views/instrument { Instrument }
 import ./views/masthead { Masthead }
 import ./views/readout { Readout }
 import ./views/side { Side }
+import ./views/sound_starter { SoundStarter }
 
 with Speakers = WebAudio {}
 
@@ -20,15 +20,12 @@ view Page() {
   // While the table of reeds shows, room is kept for the tallest chart, so that it never moves.
   live spare_height = if panels.current == :retune { pose.room_to_grow(workbench.tuned) } else { 0 }
 
-  <main
+  <SoundStarter
     class="dark"
     style.--spare-height="calc({@spare_height} * var(--px))"
     on.keydown={keyboard.press(event)}
     on.keyup={keyboard.release(event)}
     on.contextmenu={player.let_go()}
-    on.pointerdown={speaker.wake()}
-    // A finger doesn't count as permission for sound until it's lifted.
-    on.pointerup={speaker.wake()}
   >
     <Masthead class="masthead"/>
     <div class="stage">
@@ -39,5 +36,5 @@ view Page() {
     <Side/>
     <toasts.ToastList/>
     <tooltips.Tooltips/>
-  </main>
+  </SoundStarter>
 }

@@ -3,11 +3,11 @@
 import icons { Icon }
 import ../rules/caption
 import ../rules/lungs
+import ../state/audio
 import ../state/course
 import ../state/player
 import ../state/practice
 import ../state/recorder
-import ../state/speaker
 import ../state/workbench
 
 pub view Readout() {
@@ -20,7 +20,7 @@ pub view Readout() {
 
 view Sounding() {
   <p class="now" data-breath={player.now.breath?.name}>
-    if speaker.needs_tap {
+    if audio.needs_tap {
       <strong>"Tap once for sound"</strong>
     } else if player.now.breath is some(breath) {
       <strong>"{caption.pitches(player.tones)} "</strong>

@@ -1,4 +1,4 @@
-// Keeps the speakers told of what should be heard.
+// What the page wants to be heard, and whether it's allowed yet. It keeps the speakers told.
 import browser
 import tab
 import ../sound/mixer { Cue }
@@ -30,20 +30,13 @@ pub fn toggle_bass() { @has_bass = not @has_bass }
 
 pub fn toggle_mute() { @is_muted = not @is_muted }
 
-// A browser that isn't ready leaves this waiting, so a later try mustn't queue up behind it.
+// Only SoundStarter calls this. A browser that isn't ready leaves it waiting, so a later try
+// mustn't queue up behind it.
 pub action wake() {
   overlap if running
 
   @is_awake = true
   if await Speakers.allow() is :ok { @needs_tap = false }
-}
-
-// A button that's pressed by the keyboard, or by a screen reader, may send nothing but a click.
-task wake_on_click {
-  loop {
-    await Window.wait_for(["click"])
-    wake()
-  }
 }
 
 task play {

@@ -124,7 +124,7 @@ fn rung_for(harp: Harp, number: HoleNumber, note: Note) -> Rung? {
 }
 
 // The number of rungs on the longest ladder.
-pub fn height(harp: Harp) -> Int {
+pub fn most_rungs(harp: Harp) -> Int {
   claim every number in 1..=10 { ladder(harp, number).size <= result }
   claim any number in 1..=10 { ladder(harp, number).size == result }
 
@@ -151,7 +151,7 @@ test "a ladder runs from the higher reed down to the lower one" {
     Rung { hole: 10, breath: :blow, bend: 2, note: 94 },
     Rung { hole: 10, breath: :draw, note: 93 },
   ]
-  expect height(Harp {}) == 5
+  expect most_rungs(Harp {}) == 5
 }
 
 test "a note is played on a reed if there's one for it" {

@@ -3,7 +3,7 @@ import ./chart
 import ./harp { Harp, HoleNumber }
 import ./hole { Breath }
 import ./mouth { Tone }
-import ./pose { Height, Pose, max_height }
+import ./pose { FromTop, Pose, chart_top, max_from_top, rung_height }
 
 // A finger always wobbles, so it has to go further than this many pixels before its pitch slides.
 const wobble = 4.0
@@ -14,10 +14,10 @@ pub data Spot { x: F64, y: F64, width: F64, scale: F64 = 1.0 }
 
 fn Spot.across(self) -> F64 { @x / @width }
 
-fn Spot.height(self) -> Height { (@y / @scale).to_int_clamped(-max_height, max_height) }
+fn Spot.from_top(self) -> FromTop { (@y / @scale).to_int_clamped(-max_from_top, max_from_top) }
 
 // How pointing here sets the mouth.
-pub fn Spot.pose(self, harp: Harp) -> Pose { Pose.at(harp, @across(), @height()) }
+pub fn Spot.pose(self, harp: Harp) -> Pose { Pose.at(harp, @across(), @from_top()) }
 
 fn Spot.is_near(self, other: Spot) -> Bool {
   (dx, dy) = (@x - other.x, @y - other.y)
@@ -27,16 +27,16 @@ fn Spot.is_near(self, other: Spot) -> Bool {
 // A finger is steady if it came down on a rung and has only wobbled since. Its spot is then still
 // the one where it came down.
 pub type Finger { pub readonly id: Int, pub readonly breath: Breath, spot: Spot, is_steady: Bool }
-  claim if @is_steady { @spot.height() >= pose.chart_top }
+  claim if @is_steady { @spot.from_top() >= chart_top }
 
 // A rung says which way to breathe. Anywhere else, the player breathes as they last did.
 pub fn Finger.new(harp: Harp, id: Int, spot: Spot, last_breath: Breath) -> Finger {
-  breath = spot.pose(harp).breath_at(harp, spot.height())
+  breath = spot.pose(harp).breath_at(harp, spot.from_top())
   Finger { id, breath: breath else last_breath, spot, is_steady: breath is not none }
 }
 
 pub fn Finger.pose(self, harp: Harp) -> Pose {
-  if @is_steady { @spot.pose(harp).in_tune_at(harp, @spot.height()) } else { @spot.pose(harp) }
+  if @is_steady { @spot.pose(harp).in_tune_at(harp, @spot.from_top()) } else { @spot.pose(harp) }
 }
 
 fn Finger.move_to(edit self, spot: Spot) {
@@ -64,7 +64,7 @@ pub proof fn pressing_a_rung_plays_it(
   last_breath: Breath,
 ) {
   require pose.is_over(spot.across(), hole), 0 <= i < chart.ladder(harp, hole).size
-  require 0 <= spot.height() - pose.chart_top - i * pose.rung_height(harp) < pose.rung_height(harp)
+  require 0 <= spot.from_top() - chart_top - i * rung_height(harp) < rung_height(harp)
 
   spec rung = chart.ladder(harp, hole)[i]
   spec finger = Finger(harp, id, spot, last_breath)

@@ -9,17 +9,18 @@ import ./hole { Breath, Pull }
 import ./mouth { Mouth, Place, Tone, Width, hole_span, max_width }
 import ./notes { semitone }
 
-// These heights are in pixels. The views are laid out by them too, in style.css's --px, which is a
-// little less than a pixel on the shortest phones.
+// Every height here is a size in pixels. The views are laid out by them too, and the style sheets
+// scale them down a little on the shortest phones.
 pub const band_height = 24
 pub const cover_height = band_height * (max_width - 1)
 pub const comb_height = 62
 pub const chart_gap = 18
 pub const chart_top = cover_height + comb_height + chart_gap
 
-// How far the pointer is below the top of the cover. A drag is followed this far off the surface.
-pub const max_height = 10_000
-pub type Height = Int where -max_height <= it <= max_height
+// How many pixels the pointer is below the top of the cover. A drag is followed this far off the
+// surface.
+pub const max_from_top = 10_000
+pub type FromTop = Int where -max_from_top <= it <= max_from_top
 
 // The rungs close up to keep a retuned chart in the same space, until they'd be too small to read.
 // Then the chart grows, as far as the 13 rungs that hole 3 can have.
@@ -28,14 +29,17 @@ const min_rung_height = 22
 const max_chart_height = 13 * min_rung_height
 
 pub fn rung_height(harp: Harp) -> Int {
-  (usual_chart_height / chart.height(harp)).clamp(min_rung_height, 34)
+  (usual_chart_height / chart.most_rungs(harp)).clamp(min_rung_height, 34)
 }
 
 pub fn chart_height(harp: Harp) -> Int {
   claim every hole in 1..=10 { chart.ladder(harp, hole).size * rung_height(harp) <= result }
 
-  max(usual_chart_height, chart.height(harp) * rung_height(harp))
+  max(usual_chart_height, chart.most_rungs(harp) * rung_height(harp))
 }
+
+// From the top of the cover to the foot of the chart.
+pub fn surface_height(harp: Harp) -> Int { chart_top + chart_height(harp) }
 
 // How much taller retuning could yet make the chart.
 pub fn room_to_grow(harp: Harp) -> Int {
@@ -55,7 +59,7 @@ pub spec fn is_over(across: F64, hole: HoleNumber) -> Bool {
 
 // `across` runs from 0 to 1 along the holes, and `y` is in pixels from the top of the cover. A drag
 // can take either of them off the surface.
-pub fn Pose.at(harp: Harp, across: F64, y: Height) -> Pose {
+pub fn Pose.at(harp: Harp, across: F64, y: FromTop) -> Pose {
   // The mouth is over the hole that's under the pointer, or at the end that the pointer has passed.
   claim every hole in 1..=10 {
     if is_over(across, hole) {
@@ -84,7 +88,7 @@ pub fn Pose.at(harp: Harp, across: F64, y: Height) -> Pose {
   }
 }
 
-fn deepest_pull(harp: Harp) -> Pull { (chart.height(harp) - 1) * semitone }
+fn deepest_pull(harp: Harp) -> Pull { (chart.most_rungs(harp) - 1) * semitone }
 
 // Nobody can hold a pointer on one pixel. So the middle half of each rung is exactly in tune, and
 // the pitch slides twice as fast in between.
@@ -95,15 +99,15 @@ fn settled(pull: Pull) -> Pull {
   pull - past + (2 * past - semitone / 2).clamp(0, semitone)
 }
 
-// The breath that plays the rung at this height, or none if the pointer isn't on a rung.
-pub fn Pose.breath_at(self, harp: Harp, y: Height) -> Breath? {
+// The breath that plays the rung at `y`, or none if the pointer isn't on a rung.
+pub fn Pose.breath_at(self, harp: Harp, y: FromTop) -> Breath? {
   if y < chart_top { return none }
   rungs = chart.ladder(harp, mouth.hole_at(@place))
   rungs.get((y - chart_top) / rung_height(harp))?.breath
 }
 
-// The same mouth, bent to just the rung that's at this height.
-pub fn Pose.in_tune_at(self, harp: Harp, y: Height) -> Pose {
+// The same mouth, bent to just the rung that's at `y`.
+pub fn Pose.in_tune_at(self, harp: Harp, y: FromTop) -> Pose {
   require y >= chart_top
 
   Pose { ..self, pull: min((y - chart_top) / rung_height(harp) * semitone, deepest_pull(harp)) }
@@ -115,7 +119,7 @@ pub proof fn the_middle_of_a_rung_plays_it(
   hole: HoleNumber,
   i: Int,
   across: F64,
-  y: Height,
+  y: FromTop,
 ) {
   require is_over(across, hole), 0 <= i < chart.ladder(harp, hole).size
   require rung_height(harp) <= 4 * (y - chart_top - i * rung_height(harp)) <= 3 * rung_height(harp)

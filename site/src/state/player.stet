@@ -66,9 +66,11 @@ fn follow_latest_finger() {
   @stance = @fingers.latest()?.pose(workbench.tuned) else @stance
 }
 
+// The style sheets choose the surface's scale, as --px. It's found here from how tall the surface has
+// come out, so that a press lands on the rung that's drawn under it.
 fn spot_of(event: PointerEvent) -> Spot {
-  full_height = pose.chart_top + pose.chart_height(workbench.tuned)
-  Spot { x: event.x, y: event.y, width: event.width, scale: event.height / F64(full_height) }
+  scale = event.height / F64(pose.surface_height(workbench.tuned))
+  Spot { x: event.x, y: event.y, width: event.width, scale }
 }
 
 pub fn point(event: PointerEvent) {

@@ -1,5 +1,4 @@
 // The page's frame.
-import widgets/toasts
 import widgets/tooltips
 import ./rules/pose
 import ./scene/compartment { Compartment }
@@ -7,6 +6,7 @@ import ./sound/speakers { Speakers, WebAudio }
 import ./state/keyboard
 import ./state/panels
 import ./state/player
+import ./state/undo
 import ./state/workbench
 import ./views/instrument { Instrument }
 import ./views/masthead { Masthead }
@@ -34,7 +34,7 @@ view Page() {
       <Instrument/>
     </div>
     <Side/>
-    <toasts.ToastList/>
+    <undo.Toasts/>
     <tooltips.Tooltips/>
   </SoundStarter>
 }

@@ -66,8 +66,8 @@ fn follow_latest_finger() {
   @stance = @fingers.latest()?.pose(workbench.tuned) else @stance
 }
 
-// The style sheets choose the surface's scale, as --px. It's found here from how tall the surface has
-// come out, so that a press lands on the rung that's drawn under it.
+// The style sheets choose the surface's scale, as --px. It's found here from how tall the surface
+// has come out, so that a press lands on the rung that's drawn under it.
 fn spot_of(event: PointerEvent) -> Spot {
   scale = event.height / F64(pose.surface_height(workbench.tuned))
   Spot { x: event.x, y: event.y, width: event.width, scale }

@@ -1,7 +1,6 @@
 // The player's riffs, which are kept between visits.
 import page
 import storage
-import unicode
 import ../rules/recording
 import ../rules/riff { Riff, Steps }
 import ./undo
@@ -40,7 +39,7 @@ pub action delete_chosen() {
   id = @chosen_id else return
   deleted = @chosen else return
   @saved.remove(id)
-  if not await undo.offer("“{unicode.truncate(deleted.name, 24)}” was deleted.") { return }
+  if not await undo.offer("{undo.quoted(deleted.name)} was deleted.") { return }
 
   // Another tab that was editing it may have saved a newer version since.
   if find(id) is none { @saved.set(id, deleted) }

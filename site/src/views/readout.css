@@ -20,8 +20,3 @@ meter::-moz-meter-bar { background: var(--faint); }
   .now { flex-basis: 50%; } /* A long prompt wraps, or it would push the last words behind the hands. */
   .now strong { font-size: var(--rem); }
 }
-
-/* On a phone held sideways, the hands get what room the factory's chart leaves, and go behind this. */
-@media (min-width: 480px) and (max-height: 500px) {
-  .readout { z-index: 1; height: 34px; margin-bottom: clamp(0px, 100svh - 360px, 30px); background: var(--night); }
-}

@@ -1,5 +1,6 @@
 @import "stet/look";
 @import "./styles/frame.css";
+@import "./styles/scale.css";
 @import "./styles/sideways.css";
 
 @palette { color: #e9b45c; gray: cool }

@@ -22,7 +22,7 @@ view Page() {
 
   <SoundStarter
     class="dark"
-    style.--spare-height="calc({@spare_height} * var(--px))"
+    style.--spare="{@spare_height}"
     on.keydown={keyboard.press(event)}
     on.keyup={keyboard.release(event)}
     on.contextmenu={player.let_go()}

@@ -2,9 +2,6 @@
 :root {
   /* How far the harmonica's body runs on past its outer holes. */
   --overhang: 22px;
-
-  /* What one pixel of pose.stet's heights is drawn as. */
-  --px: 1px;
 }
 
 /* A browser would otherwise scroll to follow a rung or a pad that retuning has moved. */

@@ -13,6 +13,7 @@
 .band {
   display: flex;
   align-items: center;
+  height: var(--drawn-height);
   padding-inline: 22px;
   border-bottom: 1px dashed #262c3d2e;
   font-size: calc(0.7 * var(--rem));
@@ -38,6 +39,7 @@
   display: grid;
   grid-template-columns: repeat(10, 1fr);
   place-items: center;
+  height: var(--drawn-height);
 }
 
 /* The wood between its two brass reed plates, which runs on past the outer holes. */

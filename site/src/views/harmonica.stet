@@ -11,16 +11,16 @@ pub view Harmonica() {
     <div class="cover" aria-hidden="true">
       for width in reverse 2..=max_width {
         <div
-          class="band"
+          class="band scaled"
           class.chosen={player.lips.width() == width}
-          style.height="calc({band_height} * var(--px))"
+          style.--height="{band_height}"
         >
           "{width} holes"
         </div>
       }
       <div class="engraving">"Night Train"</div>
     </div>
-    <div class="comb" style.height="calc({comb_height} * var(--px))">
+    <div class="comb scaled" style.--height="{comb_height}">
       for number in 1..=hole_count {
         breath = player.tones.first_where(tone => tone.hole == number)?.breath
         <div class="hole" data-breath={breath?.name} class.covered={player.lips.covers(number)}>

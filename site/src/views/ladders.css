@@ -1,4 +1,4 @@
-.chart { position: relative; display: grid; grid-template-columns: repeat(10, minmax(0, 1fr)); }
+.chart { position: relative; display: grid; grid-template-columns: repeat(10, minmax(0, 1fr)); height: var(--drawn-height); padding-top: var(--drawn-top); }
 
 /* It hangs in the gap under the chart, where no ladder can reach it. */
 .legend { position: absolute; right: 4px; bottom: -16px; margin: 0; color: var(--faint); font-size: min(0.75rem, 16px); line-height: 16px; }
@@ -9,15 +9,18 @@
 
 ol { display: grid; margin: 0; padding: 0 5%; list-style: none; }
 
-/* The margins make up the 3px that a rung's height leaves out. Its words grow with the browser's
-   text only as far as they fit in it. */
+/* A rung's height includes the gap round it. Its words grow with the browser's text only as far as
+   they fit in it. */
 .rung {
+  --rung-gap: 3px;
+
   container-type: size;
   position: relative;
   display: flex;
   align-items: center;
   justify-content: space-between;
-  margin: 1.5px 0;
+  height: calc(var(--drawn-height) - var(--rung-gap));
+  margin: calc(var(--rung-gap) / 2) 0;
   padding-inline: 7px;
   border: 1px solid color-mix(in srgb, var(--breath) 55%, var(--night));
   border-radius: 6px;
@@ -38,7 +41,7 @@ ol { display: grid; margin: 0; padding: 0 5%; list-style: none; }
 .rung.sounding { background: var(--breath); box-shadow: 0 0 16px var(--breath); color: var(--night); }
 
 /* A pair of arrowheads, one on either side of the ladder. */
-.needle { position: absolute; inset-inline: -3px; transition: top 60ms; }
+.needle { position: absolute; top: var(--drawn-top); inset-inline: -3px; transition: top 60ms; }
 
 .needle::before, .needle::after {
   content: "";

@@ -12,9 +12,9 @@ pub view Ladders() {
   live rung_height = pose.rung_height(workbench.tuned)
 
   <div
-    class="chart"
-    style.padding-top="calc({pose.chart_gap} * var(--px))"
-    style.height="calc({pose.chart_gap + pose.chart_height(workbench.tuned)} * var(--px))"
+    class="chart scaled"
+    style.--top="{pose.chart_gap}"
+    style.--height="{pose.chart_gap + pose.chart_height(workbench.tuned)}"
   >
     for number in 1..=hole_count { <Ladder number={number} rung_height={@rung_height}/> }
     <p class="legend">"Blues notes in {notes.letter(workbench.root)}"</p>
@@ -30,20 +30,20 @@ view Ladder(number: HoleNumber, rung_height: Int) {
     </ol>
     if player.tones.first_where(tone => tone.hole == number) is some(tone) {
       depth = chart.depth(workbench.tuned, tone)
-      <div class="needle" style.top="calc({(depth + 50) * rung_height / 100} * var(--px))"></div>
+      <div class="needle scaled" style.--top="{(depth + 50) * rung_height / 100}"></div>
     }
   </div>
 }
 
 view RungLabel(rung: Rung, height: Int) {
   <li
-    class="rung"
+    class="rung scaled"
     class.bend={rung.is_bend()}
     class.blue={blues.is_blue(rung.note, workbench.root)}
     class.wanted={practice.hint?.uses_rung(rung) else false}
     class.sounding={rung.is_sounding(player.tones)}
     data-breath={rung.breath.name}
-    style.height="calc({height} * var(--px) - 3px)"
+    style.--height="{height}"
   >
     <small>
       if rung.is_bend() { "bend " } else { "{rung.breath.name} " }

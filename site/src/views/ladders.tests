@@ -13,9 +13,7 @@ with test_tabs, Speakers = Listener {}
 // How far down the surface the needle has come to rest.
 fn needle_height(tab: BrowserTab) -> F64 {
   top = tab.attribute(css(".needle"), "style") else ""
-  152.0
-    + (top.replace("top: calc(", "").replace(" * var(--px));", "").to_float()
-      else panic("no needle"))
+  152.0 + (top.replace("--top: ", "").replace(";", "").to_float() else panic("no needle"))
 }
 
 test "the chart lists each hole's reeds, with its bends between them" {

@@ -1,9 +1,43 @@
-import test_tabs { css, open_tab }
-import ./helpers { Listener, is_in_sight, lit_rungs, open_window, set_tuning }
+import test_tabs { css, open_tab, wait }
+import ./helpers {
+  Listener, is_in_sight, lit_rungs, open_window, point, readout, reopen_songbook, riff_names, row,
+  save_riff, set_tuning, show_songbook,
+}
 import ./plain
 import ./rules/harp { Harp }
 
 with test_tabs, Speakers = Listener {}
+
+test "README.md's first few minutes go as it says" {
+  set_time_limit(120s)
+  tab = open_tab("/")
+  point(tab, 4.0)
+  tab.key_down("d")
+  expect readout(tab) == "D5 draw 4"
+  tab.key_down("s")
+  expect readout(tab) == "D♭5 draw 4, bent 1 semitone"
+  for key in ["d", "s"] { tab.key_up(key) }
+
+  tab.click("Retune")
+  expect tab.texts(css(".tile.missing b")).has("B♭5") and row(tab, 6) == "G5, A5, A♭"
+  for _ in 0..2 { tab.click("Raise draw 6") }
+  expect tab.texts(css(".changes")) == ["Gained B♭5."]
+  tab.hover(css("ol[aria-label='Hole 6'] li", text: "bend B♭5"))
+  tab.pointer_down()
+  expect readout(tab) == "B♭5 draw 6, bent 1 semitone"
+  tab.pointer_up()
+
+  show_songbook(tab)
+  save_riff(tab, "Porch", "-4 -4' 4 -6'")
+  tab.click("Show me")
+  for note in ["D5", "D♭5", "C5", "B♭5"] {
+    expect readout(tab).starts_with("{note} ")
+    wait(625ms)
+  }
+
+  reopen_songbook(tab)
+  expect riff_names(tab) == ["Porch"]
+}
 
 test "every panel fits the width of a phone" {
   set_time_limit(120s)

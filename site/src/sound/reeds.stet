@@ -148,10 +148,8 @@ pub spec fn Reeds.stays_above_lower_reeds(self, harp: Harp) -> Bool {
 pub spec fn Reeds.dips_at_most(self, harp: Harp, cents: Int) -> Bool {
   every number in 1..=10 {
     voice = @voices[number - 1]
-    not voice.has_air
-      or 0
-        <= harp.hole(number).pitch(@airflow.direction, @airflow.pull_so_far(number)) - voice.pitch
-        <= cents
+    held = harp.hole(number).pitch(@airflow.direction, @airflow.pull_so_far(number))
+    not voice.has_air or 0 <= held - voice.pitch <= cents
   }
 }
 
